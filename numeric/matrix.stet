@@ -1,0 +1,80 @@
+// Symmetric matrices, and the Cholesky factors that give their determinants and distances.
+
+import math
+
+// Only the lower triangle is stored, so row i has i + 1 entries.
+pub type Symmetric { rows: List<List<F64>> }
+
+// Calls `entry` with each row, and each column up to that row.
+pub fn Symmetric.filled_by(size: Size, entry: fn(Int, Int) -> F64) -> Symmetric {
+  Symmetric {
+    rows: List.filled_by(size, row => List.filled_by(row + 1, column => entry(row, column))),
+  }
+}
+
+pub fn Symmetric.size(self) -> Size { @rows.size }
+
+pub fn Symmetric.at(self, row: Int, column: Int) -> F64 {
+  @rows[max(row, column)][min(row, column)]
+}
+
+// Keeps just the given rows and columns.
+pub fn Symmetric.restricted_to(self, kept: [Int]) -> Symmetric {
+  Symmetric.filled_by(kept.size, (row, column) => @at(kept[row], kept[column]))
+}
+
+// The variance that's added in every direction when a covariance is factored, so that a class that
+// doesn't vary in some direction still has distances. Measurements are scaled to a variance of 1,
+// so this is well above rounding errors, and far below any spread that real data shows.
+pub const variance_floor = 1e-12
+
+// The lower triangular L for which L times its transpose is a covariance, with the floor added.
+pub type Cholesky { rows: List<List<F64>> }
+
+pub fn Cholesky.empty() -> Cholesky { Cholesky { rows: [] } }
+
+pub fn Cholesky.of(covariance: Symmetric) -> Cholesky {
+  var factor = Cholesky.empty()
+  for at, row in covariance.rows { factor.add_variable(row[..at], row[at]) }
+  factor
+}
+
+// Adds a variable, given its covariance with each of those before it.
+pub fn Cholesky.add_variable(edit self, covariances: [F64], variance: F64) {
+  var row = copy covariances
+  @whiten(edit row)
+
+  // What's left of a variance is only ever negative through rounding.
+  unexplained = max(variance - math.dot(row, row), 0.0)
+  row.push((unexplained + variance_floor).sqrt())
+  @rows.push(row)
+}
+
+// Multiplies by the inverse of L, which gives coordinates whose spread is 1 in every direction.
+pub fn Cholesky.whiten(self, edit vector: [F64]) {
+  require vector.size == @rows.size
+
+  for at, row in @rows {
+    vector[at] = (vector[at] - math.dot(row[..at], vector[..at])) / row[at]
+  }
+}
+
+// Returns the squared Mahalanobis distance between two points, or infinity if that overflows.
+pub fn Cholesky.squared_distance(self, point: [F64], center: [F64]) -> F64 {
+  var offset = difference(point, center)
+  @whiten(edit offset)
+  squared = math.dot(offset, offset)
+
+  // An overflow partway through leaves infinity minus infinity.
+  if squared.is_nan() { F64.infinity() } else { squared }
+}
+
+pub fn Cholesky.log_determinant(self) -> F64 {
+  2.0 * math.sum_of(@rows, row => row[row.size - 1].ln())
+}
+
+pub fn difference(a: [F64], b: [F64]) -> List<F64> {
+  require a.size == b.size
+
+  List.filled_by(a.size, at => a[at] - b[at])
+}
