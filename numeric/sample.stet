@@ -1,0 +1,52 @@
+// The examples in standard units, grouped by class, with each group's center and scatter.
+
+import math
+import ./matrix { Symmetric }
+
+// The examples of one class. Its scatter is the sum of the products of offsets from its center.
+pub type Group {
+  pub readonly points: List<List<F64>>,
+  pub readonly center: List<F64>,
+  pub readonly scatter: Symmetric,
+}
+
+pub fn Group.new(take points: List<List<F64>>) -> Group {
+  require not points.is_empty()
+
+  var center = List<F64>(), offsets = List<List<F64>>()
+  for variable in 0..points[0].size {
+    values = points.map(point => point[variable])
+    mean = math.sum(values) / F64(values.size)
+    center.push(mean)
+    offsets.push(values.map(value => value - mean))
+  }
+
+  scatter = Symmetric.filled_by(center.size, (a, b) => math.dot(offsets[a], offsets[b]))
+  Group { points, center, scatter }
+}
+
+// The degrees of freedom in its scatter, since one example goes to finding the center.
+pub fn Group.freedom(self) -> Int { @points.size - 1 }
+
+pub type Sample {
+  pub readonly groups: List<Group>,
+  pub readonly size: Int,
+  // The covariance within the groups, if they all have the same one.
+  pub readonly pooled: Symmetric,
+}
+
+pub fn Sample.new(take groups: List<Group>) -> Sample {
+  require groups.any(group => group.freedom() > 0)
+
+  size = groups.sum(group => group.points.size)
+  pooled = Symmetric.filled_by(groups[0].center.size, (a, b) => {
+    math.sum_of(groups, group => group.scatter.at(a, b)) / F64(size - groups.size)
+  })
+
+  Sample { groups, size, pooled }
+}
+
+pub fn Sample.dimensions(self) -> Size { @pooled.size() }
+
+// The degrees of freedom in the pooled covariance.
+pub fn Sample.freedom(self) -> Int { @size - @groups.size }

@@ -1,0 +1,9 @@
+test "groups have centers and scatters, which are pooled by their degrees of freedom" {
+  three = Group.new([[0.0, 1.0], [1.0, 1.0], [2.0, 4.0]])
+  expect three.center == [1.0, 2.0]
+  expect [three.scatter.at(0, 0), three.scatter.at(0, 1), three.scatter.at(1, 1)] == [2.0, 3.0, 6.0]
+
+  sample = Sample.new([three, Group.new([[9.0, 9.0]])])
+  expect sample.size == 4 and sample.freedom() == 2 and sample.dimensions() == 2
+  expect sample.pooled.at(1, 0) == 1.5
+}
