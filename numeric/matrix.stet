@@ -28,6 +28,15 @@ pub fn Symmetric.restricted_to(self, kept: [Int]) -> Symmetric {
 // so this is well above rounding errors, and far below any spread that real data shows.
 pub const variance_floor = 1e-12
 
+// Returns a variable's standard deviation in a covariance, with the floor added.
+pub fn Symmetric.deviation(self, variable: Int) -> F64 {
+  (@at(variable, variable) + variance_floor).sqrt()
+}
+
+pub fn Symmetric.correlation(self, a: Int, b: Int) -> F64 {
+  if a == b { 1.0 } else { @at(a, b) / (@deviation(a) * @deviation(b)) }
+}
+
 // The lower triangular L for which L times its transpose is a covariance, with the floor added.
 pub type Cholesky { rows: List<List<F64>> }
 

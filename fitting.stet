@@ -1,0 +1,99 @@
+// Checks the examples, and estimates a model from them.
+
+part of discriminant
+
+// Examples, measurements and costs are numbered from 0.
+pub type FitError =
+  | too_few_examples
+  | wrong_count(example: Int)
+  | not_finite(example: Int, measurement: Int)
+  | unknown_label(cost: Int)
+  | repeated_cost(cost: Int)
+  | mismatched_priors
+
+pub FitError is Shown {
+  fn text(self) -> Text {
+    match self {
+      :too_few_examples => "no class has the two examples that it takes to estimate a spread"
+      :wrong_count(example) =>
+        "example {example} and example 0 differ in their number of measurements"
+      :not_finite(example, measurement) =>
+        "measurement {measurement} of example {example} isn't finite"
+      :unknown_label(cost) => "cost {cost} names a label that no example has"
+      :repeated_cost(cost) => "cost {cost} is for the same labels as an earlier one"
+      :mismatched_priors =>
+        "the priors need a weight for each of the examples' labels, and no others"
+    }
+  }
+}
+
+// Estimates each class's center and spread.
+pub fn fit<Label: Key + Copy + Owned>(
+  examples: [Example<Label>],
+  options: Options<Label> = Options {},
+) -> Model<Label> fails FitError {
+  check_examples(examples)
+  options.check_labels(examples)
+  estimate(examples, options)
+}
+
+fn check_examples<Label: Key + Copy + Owned>(examples: [Example<Label>]) fails FitError {
+  for at, example in examples {
+    if example.measurements.size != examples[0].measurements.size { fail :wrong_count(at) }
+    if example.measurements.find_where(value => not value.is_finite()) is some(measurement) {
+      fail :not_finite(at, measurement)
+    }
+  }
+}
+
+fn estimate<Label: Key + Copy + Owned>(
+  examples: [Example<Label>],
+  options: Options<Label>,
+) -> Model<Label> fails FitError {
+  members = members_by_label(examples)
+  if members.size == examples.size { fail :too_few_examples }
+
+  variables = varying_measurements(examples)
+  sample = sample_of(examples, members, variables)
+  blend = Blend { sharing: :pooled }
+  labels = members.keys()
+  log_priors = options.priors.logs(members)
+  Model {
+    measurement_count: examples[0].measurements.size,
+    classes: List.filled_by(labels.size, at => {
+      Class.new(labels[at], log_priors[at], sample.groups[at], sample, blend, variables)
+    }),
+    blend,
+    variables,
+    costs: options.cost_table(labels),
+  }
+}
+
+// Returns the positions of each label's examples, with the labels in order of first appearance.
+fn members_by_label<Label: Key + Copy + Owned>(
+  examples: [Example<Label>],
+) -> Map<Label, List<Int>> {
+  var members = Map<Label, List<Int>>()
+  for at, example in examples { members.get_or_insert(example.label, []).push(at) }
+  members
+}
+
+fn varying_measurements<Label: Key + Copy + Owned>(examples: [Example<Label>]) -> List<Variable> {
+  var variables = List<Variable>()
+  for position in 0..examples[0].measurements.size {
+    values = examples.map(example => example.measurements[position])
+    if Scale.of(values) is some(scale) { variables.push(Variable { position, scale }) }
+  }
+
+  variables
+}
+
+fn sample_of<Label: Key + Copy + Owned>(
+  examples: [Example<Label>],
+  members: Map<Label, List<Int>>,
+  variables: [Variable],
+) -> Sample {
+  Sample.new(members.map((_, positions) => {
+    Group.new(positions.map(at => standardize(examples[at].measurements, variables)))
+  }))
+}

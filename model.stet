@@ -1,0 +1,152 @@
+// A fitted model, and how it weighs a specimen against each class.
+
+part of discriminant
+
+pub type Model<Label: Key + Copy + Owned> {
+  // How many measurements a specimen has, including those that were dropped.
+  pub readonly measurement_count: Size,
+  // The classes, in the order in which the examples first showed them.
+  pub readonly classes: List<Class<Label>>,
+  pub readonly blend: Blend,
+  variables: List<Variable>,
+  // By decided class, and then by actual class.
+  costs: List<List<F64>>,
+}
+
+// A measurement that the model uses, and its position among a specimen's measurements.
+type Variable { position: Size, scale: Scale }
+
+fn standardize(measurements: [F64], variables: [Variable]) -> List<F64> {
+  variables.map(variable => variable.scale.standardize(measurements[variable.position]))
+}
+
+// Returns the positions of the measurements that weren't dropped, in rising order.
+pub fn Model.kept(self) -> List<Int> { @variables.map(variable => variable.position) }
+
+// What was estimated for one class. Its lists follow `Model.kept`, and are in the examples' units.
+pub type Class<Label: Key + Copy + Owned> {
+  pub readonly label: Label,
+  pub readonly example_count: Size,
+  pub readonly prior: F64,
+  pub readonly center: List<F64>,
+  pub readonly standard_deviations: List<F64>,
+  pub readonly correlations: List<List<F64>>,
+  // How much of its spread is the pooled one, from 0 to 1, before shrinkage.
+  pub readonly shared_fraction: F64,
+  standard_center: List<F64>,
+  spread: Cholesky,
+  // The logarithm of the prior times the density at the center, apart from a constant.
+  log_peak: F64,
+}
+
+fn Class.new(
+  take label: Label,
+  log_prior: F64,
+  group: Group,
+  sample: Sample,
+  blend: Blend,
+  variables: [Variable],
+) -> Class<Label> {
+  size = variables.size
+  covariance = blending.covariance(blend, group, sample)
+  spread = Cholesky.of(covariance)
+  Class {
+    label,
+    example_count: group.points.size,
+    prior: log_prior.exp(),
+    center: List.filled_by(size, at => variables[at].scale.restore(group.center[at])),
+    standard_deviations: List.filled_by(size, at => {
+      variables[at].scale.restore_length(covariance.deviation(at))
+    }),
+    correlations: List.filled_by(
+      size,
+      a => List.filled_by(size, b => covariance.correlation(a, b)),
+    ),
+    shared_fraction: blending.shared_fraction(blend, group),
+    standard_center: group.center,
+    log_peak: log_prior - spread.log_determinant() / 2.0,
+    spread,
+  }
+}
+
+pub type SpecimenError = wrong_count(expected: Int, found: Int) | not_finite(measurement: Int)
+
+pub SpecimenError is Shown {
+  fn text(self) -> Text {
+    match self {
+      :wrong_count(expected, found) => "the specimen needs {expected} measurements, and has {found}"
+      :not_finite(measurement) => "measurement {measurement} of the specimen isn't finite"
+    }
+  }
+}
+
+fn check_specimen(measurements: [F64], expected: Size, variables: [Variable]) fails SpecimenError {
+  if measurements.size != expected { fail :wrong_count(expected, measurements.size) }
+  for variable in variables {
+    if not measurements[variable.position].is_finite() { fail :not_finite(variable.position) }
+  }
+}
+
+// How a specimen compares with one class.
+pub data Assessment<Label: Key + Copy + Owned> {
+  label: Label,
+  // The probability of this class, supposing that the specimen is from one of the known classes.
+  probability: F64,
+  // The Mahalanobis distance from the class's center, which is in units of the class's spread.
+  distance: F64,
+  // What it would cost, on average, to give the specimen this label.
+  expected_cost: F64,
+}
+
+pub type Decision<Label: Key + Copy + Owned> = | label(Label)
+
+// There's an assessment for each of the model's classes, in the same order.
+pub data Verdict<Label: Key + Copy + Owned> {
+  decision: Decision<Label>,
+  assessments: List<Assessment<Label>>,
+}
+
+// Returns 0 for a label that the model has no examples of.
+pub fn Verdict.probability(self, label: Label) -> F64 {
+  @assessments.first_where(assessment => assessment.label == label)?.probability else 0.0
+}
+
+// Takes all the measurements that the examples had. One that was dropped may be anything, even NaN.
+pub fn Model.classify(self, measurements: [F64]) -> Verdict<Label> fails SpecimenError {
+  check_specimen(measurements, @measurement_count, @variables)
+  assessments = @assess(standardize(measurements, @variables))
+  Verdict { decision: decide(assessments), assessments }
+}
+
+fn Model.assess(self, point: [F64]) -> List<Assessment<Label>> {
+  squares = @classes.map(class => class.spread.squared_distance(point, class.standard_center))
+  probabilities = @probabilities(squares)
+  List.filled_by(@classes.size, at => Assessment {
+    label: @classes[at].label,
+    probability: probabilities[at],
+    distance: squares[at].sqrt(),
+    expected_cost: math.dot(@costs[at], probabilities),
+  })
+}
+
+// Applies Bayes' rule to the squared distances from the classes.
+fn Model.probabilities(self, squares: [F64]) -> List<F64> {
+  // Distances that all overflow can't be compared, so they leave the priors as they were.
+  if squares.all(square => not square.is_finite()) { return @classes.map(class => class.prior) }
+
+  logs = List.filled_by(@classes.size, at => @classes[at].log_peak - squares[at] / 2.0)
+  normalize_logs(logs).map(log => log.exp())
+}
+
+// Turns the logarithms of weights into those of probabilities. One of them has to be finite.
+fn normalize_logs(logs: [F64]) -> List<F64> {
+  highest = logs.max() else panic("a model has a class")
+  log_total = math.sum_of(logs, log => (log - highest).exp()).ln()
+  logs.map(log => (log - highest) - log_total)
+}
+
+// A tie goes to the class that comes first.
+fn decide<Label: Key + Copy + Owned>(assessments: [Assessment<Label>]) -> Decision<Label> {
+  cheapest = assessments.min_by(each => each.expected_cost) else panic("a model has a class")
+  :label(cheapest.label)
+}

@@ -1,0 +1,53 @@
+// What a user can choose about a fit.
+
+part of discriminant
+
+pub data Options<Label: Key + Copy + Owned> {
+  // A decision that isn't listed costs 1 if it's wrong, and 0 if it's right.
+  costs: List<Cost<Label>> = [],
+  priors: Priors<Label> = :as_in_examples,
+}
+
+pub type NonNegative = F64 where 0.0 <= it <= F64.max_value()
+pub type Positive = F64 where 0.0 < it <= F64.max_value()
+
+// The cost of giving the label `decided` to a specimen whose class is `actual`.
+pub data Cost<Label: Key + Copy + Owned> { actual: Label, decided: Label, amount: NonNegative }
+
+// How common each class is among the specimens. Weights needn't add up to 1.
+pub type Priors<Label: Key + Copy + Owned> = as_in_examples | equal | weights(Map<Label, Positive>)
+
+// A label that no example has is probably misspelled, and ignoring it would change the decisions.
+fn Options.check_labels(self, examples: [Example<Label>]) fails FitError {
+  labels = Set.of(examples.map(example => example.label))
+  var priced = Set<(Label, Label)>()
+  for at, cost in @costs {
+    if not labels.has(cost.actual) or not labels.has(cost.decided) { fail :unknown_label(at) }
+    if priced.has((cost.actual, cost.decided)) { fail :repeated_cost(at) }
+    priced.add((cost.actual, cost.decided))
+  }
+
+  if @priors is :weights(weights) and Set.of(weights.keys()) != labels { fail :mismatched_priors }
+}
+
+// Returns the costs by decided class, and then by actual class.
+fn Options.cost_table(self, labels: [Label]) -> List<List<F64>> {
+  listed = Map.of(@costs, cost => ((cost.actual, cost.decided), cost.amount))
+  labels.map(decided => labels.map(actual => {
+    usual = if actual == decided { 0.0 } else { 1.0 }
+    F64(listed.get((actual, decided)) else usual)
+  }))
+}
+
+// Returns the logarithm of each class's prior probability.
+fn Priors.logs(self, members: Map<Label, List<Int>>) -> List<F64> {
+  normalize_logs(members.map((label, positions) => @weight(label, positions.size).ln()))
+}
+
+fn Priors.weight(self, label: Label, example_count: Size) -> F64 {
+  match self {
+    :as_in_examples => F64(example_count)
+    :equal => 1.0
+    :weights(weights) => weights.get(label) else panic("every label was checked to have a weight")
+  }
+}

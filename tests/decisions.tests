@@ -1,0 +1,54 @@
+import discriminant { Cost, Example, Options, fit }
+import ./helpers { are_near, on_a_line }
+
+// The centers are 10 and 20, and both standard deviations are 2.
+fn mushrooms() -> List<Example<Text>> {
+  on_a_line("edible", [8.0, 10.0, 12.0]) + on_a_line("deadly", [18.0, 20.0, 22.0])
+}
+
+test "a costly mistake outweighs a likelier label" {
+  expect fit(mushrooms()).classify([14.0]).decision == :label("edible")
+
+  poisoning = Cost<Text> { actual: "deadly", decided: "edible", amount: 100.0 }
+  model = fit(mushrooms(), Options { costs: [poisoning] })
+  verdict = model.classify([14.0])
+  deadly = 1.0 / (1.0 + (2.5).exp())
+  expected_costs = verdict.assessments.map(each => each.expected_cost)
+  expect are_near(expected_costs, [100.0 * deadly, 1.0 - deadly], 1e-8)
+  expect verdict.decision == :label("deadly")
+  expect model.classify([10.0]).decision == :label("edible")
+}
+
+test "a tie goes to the label that the examples showed first" {
+  costs: List<Cost<Text>> = [
+    Cost { actual: "edible", decided: "deadly", amount: 0.0 },
+    Cost { actual: "deadly", decided: "edible", amount: 0.0 },
+  ]
+  expect fit(mushrooms(), Options { costs }).classify([20.0]).decision == :label("edible")
+}
+
+test "halfway between two classes, the probabilities are the priors" {
+  examples = on_a_line("edible", [8.0, 10.0, 12.0]) + on_a_line("deadly", [20.0])
+  expect fit(examples).classify([15.0]).probability("deadly").is_near(0.25, 1e-9)
+
+  equal = fit(examples, Options<Text> { priors: :equal })
+  expect equal.classify([15.0]).probability("deadly").is_near(0.5, 1e-9)
+
+  unit = each(1.0, 1.9e307)
+  weighted = fit(examples, Options<Text> {
+    priors: :weights(Map.of_pairs([("deadly", 9.0 * unit), ("edible", unit)])),
+  })
+
+  expect weighted.classify([15.0]).probability("deadly").is_near(0.9, 1e-9)
+}
+
+test "costs and priors that don't match the labels are refused" {
+  good = Cost<Text> { actual: "deadly", decided: "edible", amount: 9.0 }
+  misspelled = each(Cost { ..good, actual: "dedly" }, Cost { ..good, decided: "edibel" })
+  expect fit(mushrooms(), Options { costs: [good, misspelled] }) fails :unknown_label(1)
+  expect fit(mushrooms(), Options { costs: [good, good] }) fails :repeated_cost(1)
+
+  labels: List<Text> = each(["edible"], ["edible", "deadly", "bitter"])
+  options = Options<Text> { priors: :weights(Map.of(labels, label => (label, 1.0))) }
+  expect fit(mushrooms(), options) fails :mismatched_priors
+}

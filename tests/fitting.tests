@@ -1,0 +1,52 @@
+import discriminant { Example, fit }
+import ../demo/iris
+import ./helpers { are_near, on_a_line }
+
+test "a class's center and spread are reported in the examples' units" {
+  model = fit(on_a_line("low", [8.0, 10.0, 12.0]) + on_a_line("high", [18.0, 20.0, 22.0]))
+  expect model.classes.map(class => class.label) == ["low", "high"]
+
+  high = model.classes[1]
+  expect high.example_count == 3 and high.prior == 0.5
+  expect are_near(high.center, [20.0], 1e-9) and are_near(high.standard_deviations, [2.0], 1e-9)
+}
+
+test "probabilities and distances match a calculation by hand" {
+  model = fit(on_a_line("low", [8.0, 10.0, 12.0]) + on_a_line("high", [18.0, 20.0, 22.0]))
+  verdict = model.classify([14.0])
+  expect are_near(verdict.assessments.map(each => each.distance), [2.0, 3.0], 1e-9)
+  expect verdict.probability("high").is_near(1.0 / (1.0 + (2.5).exp()), 1e-9)
+  expect verdict.probability("other") == 0.0
+}
+
+data Batch { kiln: Int, glaze: Text }
+
+test "a label can be a record" {
+  (first, second) = (Batch { kiln: 1, glaze: "ash" }, Batch { kiln: 1, glaze: "tin" })
+  model = fit([
+    Example { label: first, measurements: [1.0] },
+    Example { label: first, measurements: [2.0] },
+    Example { label: second, measurements: [9.0] },
+  ])
+  expect model.classify([8.5]).probability(second) > 0.99
+}
+
+test "examples that can't be used are refused" {
+  good = on_a_line("a", [1.0, 2.0])
+  expect fit(good[..0]) fails :too_few_examples
+  expect fit(good[..1] + on_a_line("b", [5.0])) fails :too_few_examples
+  expect fit(good + [Example<Text> { label: "b", measurements: [] }]) fails :wrong_count(2)
+  expect fit(good + on_a_line("b", [each(F64.nan(), F64.infinity())])) fails :not_finite(2, 0)
+}
+
+test "specimens that can't be used are refused" {
+  model = fit(iris.examples())
+  expect model.classify([5.0, 3.0]) fails :wrong_count(4, 2)
+  expect model.classify([5.0, 3.0, F64.nan(), 1.0]) fails :not_finite(2)
+}
+
+test "a measurement that never varies is dropped" {
+  var examples = iris.examples()
+  for edit example in examples { example.measurements.insert(1, 0.1) }
+  expect fit(examples).kept() == [0, 2, 3, 4]
+}
