@@ -10,6 +10,7 @@ part options, fitting, model
 
 import math
 import ./numeric/blending
+import ./numeric/chi_square
 import ./numeric/matrix { Cholesky, Symmetric }
 import ./numeric/sample { Group, Sample }
 import ./numeric/scale { Scale }

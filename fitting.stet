@@ -64,6 +64,7 @@ fn estimate<Label: Key + Copy + Owned>(
       Class.new(labels[at], log_priors[at], sample.groups[at], sample, blend, variables)
     }),
     blend,
+    distance_limit: options.limit.as_distance(variables.size),
     variables,
     costs: options.cost_table(labels),
   }

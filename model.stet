@@ -8,6 +8,7 @@ pub type Model<Label: Key + Copy + Owned> {
   // The classes, in the order in which the examples first showed them.
   pub readonly classes: List<Class<Label>>,
   pub readonly blend: Blend,
+  pub readonly distance_limit: F64,
   variables: List<Variable>,
   // By decided class, and then by actual class.
   costs: List<List<F64>>,
@@ -98,7 +99,7 @@ pub data Assessment<Label: Key + Copy + Owned> {
   expected_cost: F64,
 }
 
-pub type Decision<Label: Key + Copy + Owned> = | label(Label)
+pub type Decision<Label: Key + Copy + Owned> = label(Label) | unfamiliar
 
 // There's an assessment for each of the model's classes, in the same order.
 pub data Verdict<Label: Key + Copy + Owned> {
@@ -113,20 +114,54 @@ pub fn Verdict.probability(self, label: Label) -> F64 {
 
 // Takes all the measurements that the examples had. One that was dropped may be anything, even NaN.
 pub fn Model.classify(self, measurements: [F64]) -> Verdict<Label> fails SpecimenError {
+  // Every class is assessed.
+  claim if succeeds {
+    result.assessments.size == @classes.size
+      and every at, class in @classes { result.assessments[at].label == class.label }
+  }
+
+  claim if succeeds {
+    (result.decision is :unfamiliar)
+      == every each in result.assessments { each.distance > @distance_limit }
+  }
+
+  claim if succeeds and result.decision is :label(label) {
+    any chosen in result.assessments {
+      chosen.label == label
+        and every other in result.assessments { not (other.expected_cost < chosen.expected_cost) }
+    }
+  }
+
+  // No usable specimen is turned away, and no missing value is passed off as a measurement.
+  claim succeeds
+    == (measurements.size == @measurement_count and every position in @kept() {
+      measurements.get(position) is some(value) and value.is_finite()
+    })
+
+  // Nobody is given a label that the model has no class for.
+  claim if succeeds and result.decision is :label(label) {
+    @classes.any(class => class.label == label)
+  }
+
   check_specimen(measurements, @measurement_count, @variables)
   assessments = @assess(standardize(measurements, @variables))
-  Verdict { decision: decide(assessments), assessments }
+  Verdict { decision: decide(assessments, @distance_limit), assessments }
 }
 
 fn Model.assess(self, point: [F64]) -> List<Assessment<Label>> {
   squares = @classes.map(class => class.spread.squared_distance(point, class.standard_center))
   probabilities = @probabilities(squares)
-  List.filled_by(@classes.size, at => Assessment {
-    label: @classes[at].label,
-    probability: probabilities[at],
-    distance: squares[at].sqrt(),
-    expected_cost: math.dot(@costs[at], probabilities),
-  })
+  var assessments = List<Assessment<Label>>()
+  for at, class in @classes {
+    assessments.push(Assessment {
+      label: class.label,
+      probability: probabilities[at],
+      distance: squares[at].sqrt(),
+      expected_cost: math.dot(@costs[at], probabilities),
+    })
+  }
+
+  assessments
 }
 
 // Applies Bayes' rule to the squared distances from the classes.
@@ -146,7 +181,12 @@ fn normalize_logs(logs: [F64]) -> List<F64> {
 }
 
 // A tie goes to the class that comes first.
-fn decide<Label: Key + Copy + Owned>(assessments: [Assessment<Label>]) -> Decision<Label> {
-  cheapest = assessments.min_by(each => each.expected_cost) else panic("a model has a class")
+fn decide<Label: Key + Copy + Owned>(
+  assessments: [Assessment<Label>],
+  limit: F64,
+) -> Decision<Label> {
+  if assessments.all(each => each.distance > limit) { return :unfamiliar }
+
+  cheapest = assessments.min_by(each => each.expected_cost) else panic("some class is in range")
   :label(cheapest.label)
 }

@@ -6,6 +6,7 @@ pub data Options<Label: Key + Copy + Owned> {
   // A decision that isn't listed costs 1 if it's wrong, and 0 if it's right.
   costs: List<Cost<Label>> = [],
   priors: Priors<Label> = :as_in_examples,
+  limit: Limit = :coverage(0.999),
 }
 
 pub type NonNegative = F64 where 0.0 <= it <= F64.max_value()
@@ -16,6 +17,21 @@ pub data Cost<Label: Key + Copy + Owned> { actual: Label, decided: Label, amount
 
 // How common each class is among the specimens. Weights needn't add up to 1.
 pub type Priors<Label: Key + Copy + Owned> = as_in_examples | equal | weights(Map<Label, Positive>)
+
+// How far from a class a specimen may lie and still be familiar. `distance` is a Mahalanobis
+// distance, and `coverage` stands for the distance that holds that fraction of a normal class. With
+// `unlimited`, only a specimen whose squared distances overflow is unfamiliar.
+pub type Limit = coverage(Coverage) | distance(NonNegative) | unlimited
+
+pub type Coverage = F64 where 0.0 < it < 1.0
+
+fn Limit.as_distance(self, dimensions: Size) -> F64 {
+  match self {
+    :coverage(fraction) => chi_square.quantile(fraction, dimensions).sqrt()
+    :distance(distance) => distance
+    :unlimited => F64.max_value()
+  }
+}
 
 // A label that no example has is probably misspelled, and ignoring it would change the decisions.
 fn Options.check_labels(self, examples: [Example<Label>]) fails FitError {

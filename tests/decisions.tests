@@ -52,3 +52,38 @@ test "costs and priors that don't match the labels are refused" {
   options = Options<Text> { priors: :weights(Map.of(labels, label => (label, 1.0))) }
   expect fit(mushrooms(), options) fails :mismatched_priors
 }
+
+test "a specimen is unfamiliar only when it's beyond the limit from every class" {
+  model = fit(mushrooms(), Options<Text> { limit: :distance(2.0) })
+  expect model.classify([each(5.9, 14.1, 15.9, 24.1)]).decision == :unfamiliar
+  expect model.classify([each(6.1, 13.9)]).decision == :label("edible")
+  expect model.classify([each(16.1, 23.9)]).decision == :label("deadly")
+}
+
+test "a specimen exactly at the limit is familiar" {
+  distance = fit(mushrooms()).classify([5.0]).assessments[0].distance
+  at_limit = fit(mushrooms(), Options<Text> { limit: :distance(distance) })
+  expect at_limit.classify([5.0]).decision == :label("edible")
+
+  just_short = fit(mushrooms(), Options<Text> { limit: :distance(distance.nextafter(0.0)) })
+  expect just_short.classify([5.0]).decision == :unfamiliar
+}
+
+test "the cheapest label may be that of a class that's beyond the limit" {
+  poisoning = Cost<Text> { actual: "deadly", decided: "edible", amount: 1e9 }
+  model = fit(mushrooms(), Options { costs: [poisoning], limit: :distance(2.0) })
+  expect model.classify([10.0]).decision == :label("deadly")
+}
+
+test "the default limit holds 99.9% of a normal class" {
+  expect fit(mushrooms()).distance_limit.is_near(3.2905, 1e-4)
+
+  unlimited = fit(mushrooms(), Options<Text> { limit: :unlimited })
+  expect unlimited.classify([1e6]).decision == :label("deadly")
+}
+
+test "a specimen whose distances are huge or overflow is unfamiliar, and still has probabilities" {
+  verdict = fit(mushrooms()).classify([each(1e10, 1e100, 1e200, -1.7e308)])
+  expect verdict.decision == :unfamiliar
+  expect (verdict.probability("edible") + verdict.probability("deadly")).is_near(1.0, 1e-12)
+}
