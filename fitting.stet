@@ -55,7 +55,7 @@ fn estimate<Label: Key + Copy + Owned>(
 
   variables = varying_measurements(examples)
   sample = sample_of(examples, members, variables)
-  blend = Blend { sharing: :pooled }
+  blend = blending.choose(options.blends, sample)
   labels = members.keys()
   log_priors = options.priors.logs(members)
   Model {

@@ -7,6 +7,22 @@ pub data Options<Label: Key + Copy + Owned> {
   costs: List<Cost<Label>> = [],
   priors: Priors<Label> = :as_in_examples,
   limit: Limit = :coverage(0.999),
+  // The blends that leaving out one example at a time chooses among. A tie goes to the earlier one.
+  blends: List<Blend> where not it.is_empty() = default_blends,
+}
+
+pub const linear: Blend = Blend { sharing: :pooled }
+pub const quadratic: Blend = Blend { sharing: :borrow(0.0) }
+
+// These run from linear to quadratic, and from no correlations to full ones, simplest first.
+pub const default_blends: List<Blend> = blend_grid()
+
+fn blend_grid() -> List<Blend> {
+  var sharings: List<Sharing> = [:pooled]
+  for count in [1024.0, 256.0, 64.0, 16.0, 4.0, 1.0, 0.0] { sharings.push(:borrow(count)) }
+
+  shrinkages = [1.0, 0.5, 0.2, 0.05, 0.01, 0.0]
+  sharings.flat_map(sharing => shrinkages.map(shrinkage => Blend { sharing, shrinkage }))
 }
 
 pub type NonNegative = F64 where 0.0 <= it <= F64.max_value()

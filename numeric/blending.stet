@@ -1,7 +1,8 @@
 // A class's spread is a blend of its own covariance, the pooled one, and the pooled variances
-// alone.
+// alone. The blend is chosen by the likelihood of examples that are left out one at a time, as in
+// Hoffbeck and Landgrebe (1996).
 
-import ./matrix { Symmetric }
+import ./matrix { Cholesky, Symmetric }
 import ./sample { Group, Sample }
 
 pub type Fraction = F64 where 0.0 <= it <= 1.0
@@ -63,4 +64,53 @@ fn Weights.covariance(self, group: Group, sample: Sample) -> Symmetric {
     weight = if a == b { of_pooled + @variances } else { of_pooled }
     @own * group.scatter.at(a, b) + weight * sample.pooled.at(a, b)
   })
+}
+
+// The gain in log likelihood, for each example, that's put down to rounding.
+const tie_margin = 1e-9
+
+// Returns the candidate that best predicts left-out examples. A tie goes to the earlier one.
+pub fn choose(candidates: [Blend], sample: Sample) -> Blend {
+  require not candidates.is_empty()
+
+  // With one degree of freedom, leaving an example out would leave no spread to test.
+  if candidates.size == 1 or sample.freedom() == 1 { return candidates[0] }
+
+  scores = candidates.map(blend => left_out_score(blend, sample))
+  best = scores.max() else panic("there's a candidate")
+  good_enough = best - tie_margin * F64(sample.size)
+  candidates[scores.find_where(score => score >= good_enough) else panic("no score is NaN")]
+}
+
+// Adds up the log density of each example in its class, when the class's center and covariances are
+// estimated without it. Only the variances that shrinkage moves toward stay as they are. Constants
+// are left out, and so is an example that has no classmates to predict it.
+fn left_out_score(blend: Blend, sample: Sample) -> F64 {
+  var score = 0.0
+  for group in sample.groups {
+    if group.freedom() > 0 { score += left_out_score_of_group(blend, group, sample) }
+  }
+
+  score
+}
+
+// Removing a point takes a multiple of its offset's outer product from the covariance. So one
+// factor serves every point, by the matrix determinant lemma and the Sherman-Morrison formula.
+fn left_out_score_of_group(blend: Blend, group: Group, sample: Sample) -> F64 {
+  weights = blend.weights(group, sample, left_out: 1)
+  factor = Cholesky.of(weights.covariance(group, sample))
+
+  // The center moves away from a point that's removed, which stretches its offset by this much.
+  stretch = F64(group.points.size) / F64(group.freedom())
+  var deviance = F64(group.points.size) * factor.log_determinant()
+  for point in group.points {
+    square = factor.squared_distance(point, group.center)
+    determinant_ratio = 1.0 - (weights.own + weights.all) * stretch * square
+
+    // Without this point, the class would have no spread at all in the point's direction.
+    if determinant_ratio <= 0.0 { return -F64.infinity() }
+    deviance += determinant_ratio.ln() + stretch * stretch * square / determinant_ratio
+  }
+
+  -deviance / 2.0
 }

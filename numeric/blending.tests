@@ -1,3 +1,5 @@
+import random
+
 // The scatters are (2, 0, 2), (8, 8, 8) and nothing, so the pooled covariance is (2.5, 2, 2.5).
 fn uneven_groups() -> Sample {
   Sample.new([
@@ -21,4 +23,47 @@ expect entries(Blend { sharing: :borrow(1.0) }, 0) == [1.125, 0.5, 1.125]
 test "a small class borrows even when it's asked not to" {
   expect entries(Blend { sharing: :borrow(0.0) }, 1) == [3.875, 3.5, 3.875]
   expect entries(Blend { sharing: :borrow(0.0) }, 2) == [2.5, 2.0, 2.5]
+}
+
+// Really removes each point, and blends the covariances of what's left.
+fn score_by_refitting(borrowed: F64?, shrinkage: F64, sample: Sample) -> F64 {
+  var score = 0.0
+  for class, group in sample.groups {
+    if group.points.size == 1 { continue }
+    for at, point in group.points {
+      var groups = copy sample.groups
+      groups[class] = Group.new(group.points[..at] + group.points[at + 1..])
+      rest = Sample.new(groups)
+      own = rest.groups[class]
+      least = if group.points.size <= point.size + 1 { F64(point.size + 1) } else { 0.0 }
+      factor = Cholesky.of(Symmetric.filled_by(point.size, (a, b) => {
+        var entry = rest.pooled.at(a, b)
+        if borrowed is some(asked) {
+          count = max(asked, least)
+          entry = (own.scatter.at(a, b) + count * entry) / (F64(own.points.size - 1) + count)
+        }
+
+        (1.0 - shrinkage) * entry + if a == b { shrinkage * sample.pooled.at(a, a) } else { 0.0 }
+      }))
+
+      score -= (factor.log_determinant() + factor.squared_distance(point, own.center)) / 2.0
+    }
+  }
+
+  score
+}
+
+test "the shortcut scores a blend as refitting without each point does" (seed: u32) {
+  var rng = random.new(seed)
+  sample = Sample.new([1, 2, 4, 7, 9].map(size => {
+    Group.new(List.filled_by(size, _ => List.filled_by(3, _ => rng.normal())))
+  }))
+
+  shrinkage = F64(rng.below(3)) / 2.0
+  pooled = left_out_score(Blend { sharing: :pooled, shrinkage }, sample)
+  expect pooled.is_near(score_by_refitting(none, shrinkage, sample), 1e-8)
+
+  borrowed = F64(rng.below(6))
+  separate = left_out_score(Blend { sharing: :borrow(borrowed), shrinkage }, sample)
+  expect (separate / score_by_refitting(borrowed, shrinkage, sample)).is_near(1.0, 1e-8)
 }

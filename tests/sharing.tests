@@ -1,0 +1,57 @@
+import discriminant { Blend, Options, fit, linear, quadratic }
+import random
+import ../demo/iris { Species }
+import ./helpers { cloud, on_a_line }
+
+// The probabilities of virginica that R's MASS package gives for flowers 71, 84 and 134.
+test "linear and quadratic fits give the published probabilities for Fisher's irises" {
+  (blend, published) =
+    each((linear, [0.7468, 0.8566, 0.2706]), (quadratic, [0.6641, 0.8457, 0.3950]))
+  flowers = iris.examples()
+  model = fit(flowers, Options<Species> { blends: [blend] })
+  for at, number in [71, 84, 134] {
+    verdict = model.classify(flowers[number - 1].measurements)
+    expect verdict.probability(:virginica).is_near(published[at], 1e-4)
+  }
+}
+
+test "a quadratic fit reports each class's own correlations" {
+  setosa = fit(iris.examples(), Options<Species> { blends: [quadratic] }).classes[0]
+  expect setosa.correlations[0][1].is_near(0.7425, 1e-4) and setosa.correlations[2][2] == 1.0
+}
+
+test "classes with the same spread share most of it" {
+  var rng = random.new(each(0..10))
+  examples =
+    cloud(edit rng, "a", 30, [0.0; 4], [1.0; 4]) + cloud(edit rng, "b", 30, [2.0; 4], [1.0; 4])
+  expect fit(examples).classes[0].shared_fraction > 0.5
+}
+
+test "classes with different spreads keep their own, but a small one borrows" {
+  var rng = random.new(each(0..10))
+  model = fit(
+    cloud(edit rng, "tight", 60, [0.0; 2], [0.1; 2])
+      + cloud(edit rng, "wide", 60, [9.0, 0.0], [2.0; 2])
+      + cloud(edit rng, "rare", 2, [0.0, 9.0], [1.0; 2])
+  )
+
+  expect model.classes[0].shared_fraction < 0.05
+  expect model.classes[2].shared_fraction >= 0.75
+  expect model.classify([0.0, 9.0]).decision == :label("rare")
+  expect model.classify([-1.0, -1.0]).decision == :unfamiliar
+}
+
+test "spreads are shrunk when there are more measurements than examples" {
+  var rng = random.new(1)
+  model = fit(
+    cloud(edit rng, "a", 5, [0.0; 20], [1.0; 20]) + cloud(edit rng, "b", 5, [2.0; 20], [1.0; 20])
+  )
+
+  expect model.blend.shrinkage >= 0.5
+  expect model.classify([2.0; 20]).decision == :label("b")
+}
+
+test "the simplest blend is chosen when no example can be left out" {
+  model = fit(on_a_line("a", [1.0, 2.0]) + on_a_line("b", [9.0]))
+  expect model.blend == Blend { sharing: :pooled, shrinkage: 1.0 }
+}
