@@ -14,6 +14,7 @@ import ./numeric/chi_square
 import ./numeric/matrix { Cholesky, Symmetric }
 import ./numeric/sample { Group, Sample }
 import ./numeric/scale { Scale }
+import ./numeric/stepwise
 
 // A specimen whose class is known. All examples list the same measurements in the same order.
 pub data Example<Label: Key + Copy + Owned> { label: Label, measurements: List<F64> }

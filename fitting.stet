@@ -27,7 +27,7 @@ pub FitError is Shown {
   }
 }
 
-// Estimates each class's center and spread.
+// Chooses the measurements and the blend, and estimates each class's center and spread.
 pub fn fit<Label: Key + Copy + Owned>(
   examples: [Example<Label>],
   options: Options<Label> = Options {},
@@ -53,7 +53,7 @@ fn estimate<Label: Key + Copy + Owned>(
   members = members_by_label(examples)
   if members.size == examples.size { fail :too_few_examples }
 
-  variables = varying_measurements(examples)
+  variables = choose_measurements(examples, members, options)
   sample = sample_of(examples, members, variables)
   blend = blending.choose(options.blends, sample)
   labels = members.keys()
@@ -77,6 +77,21 @@ fn members_by_label<Label: Key + Copy + Owned>(
   var members = Map<Label, List<Int>>()
   for at, example in examples { members.get_or_insert(example.label, []).push(at) }
   members
+}
+
+fn choose_measurements<Label: Key + Copy + Owned>(
+  examples: [Example<Label>],
+  members: Map<Label, List<Int>>,
+  options: Options<Label>,
+) -> List<Variable> {
+  varying = varying_measurements(examples)
+
+  // A lone class has nothing to be told apart from, and needs its measurements to spot strangers.
+  if options.selection is :keep_all or members.size == 1 { return varying }
+
+  spreads_may_differ =
+    options.blends.any(blend => blend.sharing is :borrow(_) and blend.shrinkage < 1.0)
+  stepwise.select(sample_of(examples, members, varying), spreads_may_differ).map(at => varying[at])
 }
 
 fn varying_measurements<Label: Key + Copy + Owned>(examples: [Example<Label>]) -> List<Variable> {

@@ -9,7 +9,11 @@ pub data Options<Label: Key + Copy + Owned> {
   limit: Limit = :coverage(0.999),
   // The blends that leaving out one example at a time chooses among. A tie goes to the earlier one.
   blends: List<Blend> where not it.is_empty() = default_blends,
+  selection: Selection = :stepwise,
 }
+
+// Even `keep_all` drops a measurement that's the same in every example.
+pub type Selection = stepwise | keep_all
 
 pub const linear: Blend = Blend { sharing: :pooled }
 pub const quadratic: Blend = Blend { sharing: :borrow(0.0) }

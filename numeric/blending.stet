@@ -4,6 +4,7 @@
 
 import ./matrix { Cholesky, Symmetric }
 import ./sample { Group, Sample }
+import ./ties
 
 pub type Fraction = F64 where 0.0 <= it <= 1.0
 pub type ExampleCount = F64 where 0.0 <= it <= F64.max_value()
@@ -66,9 +67,6 @@ fn Weights.covariance(self, group: Group, sample: Sample) -> Symmetric {
   })
 }
 
-// The gain in log likelihood, for each example, that's put down to rounding.
-const tie_margin = 1e-9
-
 // Returns the candidate that best predicts left-out examples. A tie goes to the earlier one.
 pub fn choose(candidates: [Blend], sample: Sample) -> Blend {
   require not candidates.is_empty()
@@ -77,9 +75,7 @@ pub fn choose(candidates: [Blend], sample: Sample) -> Blend {
   if candidates.size == 1 or sample.freedom() == 1 { return candidates[0] }
 
   scores = candidates.map(blend => left_out_score(blend, sample))
-  best = scores.max() else panic("there's a candidate")
-  good_enough = best - tie_margin * F64(sample.size)
-  candidates[scores.find_where(score => score >= good_enough) else panic("no score is NaN")]
+  candidates[ties.first_best(scores, sample.size)]
 }
 
 // Adds up the log density of each example in its class, when the class's center and covariances are

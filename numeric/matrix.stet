@@ -18,6 +18,11 @@ pub fn Symmetric.at(self, row: Int, column: Int) -> F64 {
   @rows[max(row, column)][min(row, column)]
 }
 
+// Returns the entries of a row that are in the given columns.
+pub fn Symmetric.entries(self, row: Int, columns: [Int]) -> List<F64> {
+  columns.map(column => @at(row, column))
+}
+
 // Keeps just the given rows and columns.
 pub fn Symmetric.restricted_to(self, kept: [Int]) -> Symmetric {
   Symmetric.filled_by(kept.size, (row, column) => @at(kept[row], kept[column]))
@@ -52,11 +57,30 @@ pub fn Cholesky.of(covariance: Symmetric) -> Cholesky {
 pub fn Cholesky.add_variable(edit self, covariances: [F64], variance: F64) {
   var row = copy covariances
   @whiten(edit row)
-
-  // What's left of a variance is only ever negative through rounding.
-  unexplained = max(variance - math.dot(row, row), 0.0)
-  row.push((unexplained + variance_floor).sqrt())
+  row.push(variance_left(variance, row).sqrt())
   @rows.push(row)
+}
+
+// Returns the part of another variable's variance that the factor's variables can't predict.
+pub fn Cholesky.unexplained_variance(self, take covariances: List<F64>, variance: F64) -> F64 {
+  @whiten(edit covariances)
+  variance_left(variance, covariances)
+}
+
+fn variance_left(variance: F64, whitened_covariances: [F64]) -> F64 {
+  // The difference is only ever negative through rounding.
+  max(variance - math.dot(whitened_covariances, whitened_covariances), 0.0) + variance_floor
+}
+
+// Returns an entry on the diagonal of the covariance's inverse.
+pub fn Cholesky.inverse_diagonal(self, variable: Int) -> F64 {
+  // This is a column of the inverse of L, without the zeros above the diagonal.
+  var column: List<F64> = [1.0 / @rows[variable][variable]]
+  for at in variable + 1..@rows.size {
+    column.push(-math.dot(@rows[at][variable..at], column) / @rows[at][at])
+  }
+
+  math.dot(column, column)
 }
 
 // Multiplies by the inverse of L, which gives coordinates whose spread is 1 in every direction.

@@ -33,17 +33,33 @@ pub type Sample {
   pub readonly size: Int,
   // The covariance within the groups, if they all have the same one.
   pub readonly pooled: Symmetric,
+  // The same with the scatter between the groups' centers added, and with the same divisor.
+  pub readonly total: Symmetric,
 }
 
 pub fn Sample.new(take groups: List<Group>) -> Sample {
   require groups.any(group => group.freedom() > 0)
 
   size = groups.sum(group => group.points.size)
-  pooled = Symmetric.filled_by(groups[0].center.size, (a, b) => {
-    math.sum_of(groups, group => group.scatter.at(a, b)) / F64(size - groups.size)
+  dimensions = groups[0].center.size
+  freedom = F64(size - groups.size)
+  pooled = Symmetric.filled_by(dimensions, (a, b) => {
+    math.sum_of(groups, group => group.scatter.at(a, b)) / freedom
   })
 
-  Sample { groups, size, pooled }
+  mean = List.filled_by(dimensions, at => {
+    math.sum_of(groups, group => F64(group.points.size) * group.center[at]) / F64(size)
+  })
+
+  total = Symmetric.filled_by(dimensions, (a, b) => {
+    between = math.sum_of(groups, group => {
+      F64(group.points.size) * (group.center[a] - mean[a]) * (group.center[b] - mean[b])
+    })
+
+    pooled.at(a, b) + between / freedom
+  })
+
+  Sample { groups, size, pooled, total }
 }
 
 pub fn Sample.dimensions(self) -> Size { @pooled.size() }

@@ -44,7 +44,8 @@ test "classes with different spreads keep their own, but a small one borrows" {
 test "spreads are shrunk when there are more measurements than examples" {
   var rng = random.new(1)
   model = fit(
-    cloud(edit rng, "a", 5, [0.0; 20], [1.0; 20]) + cloud(edit rng, "b", 5, [2.0; 20], [1.0; 20])
+    cloud(edit rng, "a", 5, [0.0; 20], [1.0; 20]) + cloud(edit rng, "b", 5, [2.0; 20], [1.0; 20]),
+    Options<Text> { selection: :keep_all },
   )
 
   expect model.blend.shrinkage >= 0.5

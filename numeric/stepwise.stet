@@ -1,0 +1,155 @@
+// Chooses measurements by adding or dropping one at a time, for as long as that raises a score.
+//
+// The score is the evidence that the classes differ in the kept measurements, less a price for
+// keeping them. The usual evidence, Wilks' lambda, only sees differences between centers, so a
+// second score adds Box's M, which sees differences between spreads.
+
+import math
+import ./matrix { Cholesky, Symmetric }
+import ./sample { Sample }
+import ./ties
+
+// A measurement with less of its variance left unexplained than this just repeats the kept ones.
+// It's never added, since the evidence for it would be made of rounding errors.
+const least_new_variance = 1e-10
+
+// Box's M gives each class this many examples' worth of the pooled spread. Without them, a small
+// class would be flat in some direction, which would count as overwhelming evidence.
+const borrowed_examples = 4.0
+
+// Returns the measurements to keep, in rising order.
+pub fn select(sample: Sample, spreads_may_differ: Bool) -> List<Int> {
+  if sample.dimensions() == 0 { return [] }
+
+  var criteria: List<Criterion> = [Criterion.of_centers(sample)]
+  if spreads_may_differ { criteria.push(Criterion.of_centers_and_spreads(sample)) }
+
+  // Starting from all the measurements finds those that only help together.
+  var starts: List<List<Int>> = [[]]
+  everything = without_repeats(sample.total)
+  if everything.size <= sample.freedom() { starts.push(everything) }
+
+  peaks = criteria.flat_map(criterion => starts.map(start => criterion.climb(start)))
+  peaks[ties.first_best(peaks.map(peak => peak.score), sample.size)].kept
+}
+
+fn without_repeats(total: Symmetric) -> List<Int> {
+  var kept = List<Int>(), factor = Cholesky.empty()
+  for variable in 0..total.size() {
+    if is_repeat(total, factor, kept, variable) { continue }
+    factor.add_variable(total.entries(variable, kept), total.at(variable, variable))
+    kept.push(variable)
+  }
+
+  kept
+}
+
+// `factor` is that of the kept part of `total`.
+fn is_repeat(total: Symmetric, factor: Cholesky, kept: [Int], variable: Int) -> Bool {
+  not kept.has(variable) and determinant_ratio(total, factor, kept, variable) < least_new_variance
+}
+
+// Returns what the determinant of the kept part of a covariance, whose factor is given, is
+// multiplied by when a variable is added or dropped.
+fn determinant_ratio(covariance: Symmetric, factor: Cholesky, kept: [Int], variable: Int) -> F64 {
+  if kept.find(variable) is some(at) { return factor.inverse_diagonal(at) }
+  factor.unexplained_variance(covariance.entries(variable, kept), covariance.at(variable, variable))
+}
+
+// Both kinds of evidence are weighted sums of the log determinants of covariances.
+type Term { weight: F64, covariance: Symmetric }
+
+// `spread_count` is how many different spreads the classes are supposed to have.
+type Criterion { sample: read Sample, terms: List<Term>, spread_count: Int }
+
+type Selection { kept: List<Int>, score: F64, evidence: F64, factors: List<Cholesky> }
+
+fn Criterion.of_centers(sample: Sample) -> Criterion {
+  weight = F64(sample.size)
+  terms: List<Term> = [
+    Term { weight, covariance: sample.total },
+    Term { weight: -weight, covariance: sample.pooled },
+  ]
+
+  Criterion { sample, terms, spread_count: 1 }
+}
+
+// Where those two terms are in every criterion.
+const total_term = 0
+const pooled_term = 1
+
+fn Criterion.of_centers_and_spreads(sample: Sample) -> Criterion {
+  var terms = Criterion.of_centers(sample).terms
+  for group in sample.groups {
+    if group.freedom() == 0 { continue }
+    weight = F64(group.freedom()) + borrowed_examples
+    covariance = Symmetric.filled_by(sample.dimensions(), (a, b) => {
+      (group.scatter.at(a, b) + borrowed_examples * sample.pooled.at(a, b)) / weight
+    })
+
+    terms[pooled_term].weight += weight
+    terms.push(Term { weight: -weight, covariance })
+  }
+
+  Criterion { sample, terms, spread_count: sample.groups.count(group => group.freedom() > 0) }
+}
+
+// Takes the best step until it doesn't help. The score always rises, so no selection comes up
+// twice.
+fn Criterion.climb(self, start: [Int]) -> Selection {
+  var current = @evaluate(start)
+  loop {
+    variable = ties.first_best(@scores_after_a_step(current), @sample.size)
+    next = @evaluate(toggled(current.kept, variable))
+    if not ties.beats(next.score, current.score, @sample.size) { return current }
+    current = next
+  }
+}
+
+fn toggled(kept: [Int], variable: Int) -> List<Int> {
+  if kept.has(variable) {
+    kept.filter(each => each != variable)
+  } else {
+    (kept + [variable]).sorted()
+  }
+}
+
+fn Criterion.evaluate(self, kept: [Int]) -> Selection {
+  factors = @terms.map(term => Cholesky.of(term.covariance.restricted_to(kept)))
+  evidence =
+    math.sum_of_pairs(@terms, factors, (term, factor) => { term.weight * factor.log_determinant() })
+
+  Selection { kept, score: evidence - @price(kept.size), evidence, factors }
+}
+
+// Returns the score after adding or dropping each measurement, without factoring anything again.
+fn Criterion.scores_after_a_step(self, from: Selection) -> List<F64> {
+  List.filled_by(@sample.dimensions(), variable => {
+    if is_repeat(@sample.total, from.factors[total_term], from.kept, variable) {
+      return -F64.infinity()
+    }
+
+    change = math.sum_of_pairs(@terms, from.factors, (term, factor) => {
+      term.weight * determinant_ratio(term.covariance, factor, from.kept, variable).ln()
+    })
+
+    count = from.kept.size + if from.kept.has(variable) { -1 } else { 1 }
+    from.evidence + change - @price(count)
+  })
+}
+
+// Each measurement costs 2 for every parameter that it adds, as in Akaike's criterion, and twice
+// the log of the number on offer, which is about what the luckiest of that many useless ones gains.
+// It costs more as the degrees of freedom run out, since chance then explains more.
+fn Criterion.price(self, count: Int) -> F64 {
+  if count > @sample.freedom() { return F64.infinity() }
+
+  luck = F64(@sample.dimensions()).ln()
+  var total = 0.0
+  for earlier in 0..count {
+    parameters = (@sample.groups.size - 1) + (@spread_count - 1) * (earlier + 1)
+    total += 2.0 * (F64(parameters) + luck) * F64(@sample.size) / F64(@sample.freedom() - earlier)
+  }
+
+  total
+}

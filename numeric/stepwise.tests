@@ -1,0 +1,39 @@
+import random
+import ./sample { Group }
+
+// Four classes, whose centers and spreads differ more in the later measurements.
+fn graded_sample(seed: u32) -> Sample {
+  var rng = random.new(seed)
+  Sample.new([1, 3, 8, 12].map(size => {
+    step = rng.normal()
+    Group.new(List.filled_by(size, _ => {
+      List.filled_by(5, at => rng.normal() + F64(at) * step * (1.0 + rng.normal()) / 2.0)
+    }))
+  }))
+}
+
+test "a climb ends where no step helps, and the shortcut scores each step exactly" (
+  seed: u32,
+  with_spreads: Bool,
+  from_all: Bool,
+) {
+  sample = graded_sample(seed)
+  criterion = if with_spreads {
+    Criterion.of_centers_and_spreads(sample)
+  } else {
+    Criterion.of_centers(sample)
+  }
+
+  start: List<Int> = if from_all { [0, 1, 2, 3, 4] } else { [] }
+  peak = criterion.climb(start)
+  for variable, predicted in criterion.scores_after_a_step(peak) {
+    actual = criterion.evaluate(toggled(peak.kept, variable)).score
+    expect predicted.is_near(actual, 1e-8) and actual <= peak.score + 1e-7
+  }
+}
+
+test "the evidence from centers is the log of Wilks' lambda" {
+  // The sums of squares are 4 within the groups, and 104 in all.
+  sample = Sample.new([Group.new([[0.0], [2.0]]), Group.new([[10.0], [12.0]])])
+  expect Criterion.of_centers(sample).evaluate([0]).evidence.is_near(4.0 * (26.0).ln(), 1e-9)
+}

@@ -1,0 +1,17 @@
+// Compares log likelihoods so that rounding doesn't settle a tie. Otherwise a change of units could
+// change which of two equally good choices is made.
+
+// The difference, for each example, that's put down to rounding.
+const margin = 1e-9
+
+pub fn beats(score: F64, other: F64, example_count: Int) -> Bool {
+  score > other + margin * F64(example_count)
+}
+
+// Returns the position of the first score that no other beats.
+pub fn first_best(scores: [F64], example_count: Int) -> Int {
+  require not scores.is_empty()
+
+  best = scores.max() else panic("there's a score")
+  scores.find_where(score => not beats(best, score, example_count)) else panic("one is the best")
+}

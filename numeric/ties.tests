@@ -1,0 +1,3 @@
+expect first_best([1.0, 5.0, 5.0 + 1e-12, 2.0], 10) == 1
+expect first_best([1.0, 5.0, 5.001], 10) == 2
+expect first_best([-F64.infinity(); 2], 10) == 0

@@ -1,0 +1,92 @@
+import discriminant { Example, Options, fit, linear }
+import random
+import ./helpers { cloud, on_a_line }
+
+// Only measurements 1 and 4 tell the classes apart.
+fn two_of_eight(seed: Int) -> List<Example<Text>> {
+  var rng = random.new(seed)
+  cloud(edit rng, "a", 30, [0.0; 8], [1.0; 8])
+    + cloud(edit rng, "b", 30, [0.0, 3.0, 0.0, 0.0, 0.0, 0.0, 0.0, 0.0], [1.0; 8])
+    + cloud(edit rng, "c", 30, [0.0, 0.0, 0.0, 0.0, 3.0, 0.0, 0.0, 0.0], [1.0; 8])
+}
+
+test "useful measurements are kept, and at least 95% of useless ones are dropped" {
+  var useless = 0
+  for seed in 0..50 {
+    kept = fit(two_of_eight(seed)).kept()
+    expect kept.has(1) and kept.has(4)
+    useless += kept.size - 2
+  }
+
+  expect useless <= 50 * 6 / 20
+}
+
+test "selection can be turned off" {
+  expect fit(two_of_eight(0), Options<Text> { selection: :keep_all }).kept().size == 8
+}
+
+test "a dropped measurement needn't be taken" {
+  model = fit(two_of_eight(0))
+  var partial = [F64.nan(); 8]
+  for position in model.kept() { partial[position] = 0.5 }
+  expect model.classify(partial) == model.classify([0.5; 8])
+}
+
+test "a measurement that repeats an earlier one in other units is dropped" {
+  var examples = two_of_eight(each(0..10))
+  for edit example in examples {
+    example.measurements.push(example.measurements[1] * 1.8 + 32.0)
+  }
+
+  kept = fit(examples).kept()
+  expect kept.has(1) and not kept.has(8)
+}
+
+test "a measurement that differs only in spread is kept, unless the fit has to be linear" {
+  examples = on_a_line("tight", List.filled_by(21, at => F64(at - 10) / 10.0))
+    + on_a_line("wide", List.filled_by(21, at => F64(at - 10)))
+  model = fit(examples)
+  expect model.classify([0.2]).decision == :label("tight")
+  expect model.classify([-6.0]).decision == :label("wide")
+
+  // With nothing kept, only the priors are left.
+  blind = fit(examples, Options<Text> { blends: [linear] })
+  expect blind.kept().is_empty()
+  expect blind.classify([1e9]).probability("wide").is_near(0.5, 1e-12)
+  expect blind.classify([1e9]).decision == :label("tight")
+}
+
+test "two measurements that only help together are both kept" {
+  var rng = random.new(each(0..5))
+  var examples = cloud(edit rng, "rising", 40, [0.0; 6], [1.0; 6])
+    + cloud(edit rng, "falling", 40, [0.0; 6], [1.0; 6])
+  for edit example in examples {
+    slope = if example.label == "rising" { 1.0 } else { -1.0 }
+    example.measurements[5] = slope * example.measurements[2] + example.measurements[5] / 3.0
+  }
+
+  kept = fit(examples).kept()
+  expect kept.has(2) and kept.has(5)
+}
+
+test "a measurement that's constant within each class separates them" {
+  model = fit(on_a_line("insect", [6.0; 3]) + on_a_line("spider", [8.0; 4]))
+  expect model.classify([6.0]).decision == :label("insect")
+  expect model.classify([8.0]).decision == :label("spider")
+  expect model.classify([10.0]).decision == :unfamiliar
+}
+
+test "one useful measurement is found among more measurements than examples" {
+  var rng = random.new(each(0..5)), center = [0.0; 100]
+  center[37] = 5.0
+  examples =
+    cloud(edit rng, "a", 10, [0.0; 100], [1.0; 100]) + cloud(edit rng, "b", 10, center, [1.0; 100])
+  kept = fit(examples).kept()
+  expect kept.has(37) and kept.size <= 3
+}
+
+test "a lone class keeps its measurements, and can tell a stranger" {
+  model = fit(on_a_line("only", [1.0, 2.0, 3.0]))
+  expect model.classify([2.5]).decision == :label("only")
+  expect model.classify([9.0]).decision == :unfamiliar
+}
