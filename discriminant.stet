@@ -6,11 +6,12 @@
 
 pub module
 
-part options, fitting, model
+part options, fitting, model, projection
 
 import math
 import ./numeric/blending
 import ./numeric/chi_square
+import ./numeric/directions
 import ./numeric/matrix { Cholesky, Symmetric }
 import ./numeric/sample { Group, Sample }
 import ./numeric/scale { Scale }

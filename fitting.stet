@@ -67,6 +67,7 @@ fn estimate<Label: Key + Copy + Owned>(
     distance_limit: options.limit.as_distance(variables.size),
     variables,
     costs: options.cost_table(labels),
+    pooled: blending.covariance(Blend { ..blend, sharing: :pooled }, sample.groups[0], sample),
   }
 }
 

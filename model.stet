@@ -12,6 +12,8 @@ pub type Model<Label: Key + Copy + Owned> {
   variables: List<Variable>,
   // By decided class, and then by actual class.
   costs: List<List<F64>>,
+  // The spread that every class would have in a linear model with the same shrinkage.
+  pooled: Symmetric,
 }
 
 // A measurement that the model uses, and its position among a specimen's measurements.
@@ -70,13 +72,18 @@ fn Class.new(
   }
 }
 
-pub type SpecimenError = wrong_count(expected: Int, found: Int) | not_finite(measurement: Int)
+// Only `Projection.place` fails with `too_far_to_place`.
+pub type SpecimenError =
+  | wrong_count(expected: Int, found: Int)
+  | not_finite(measurement: Int)
+  | too_far_to_place
 
 pub SpecimenError is Shown {
   fn text(self) -> Text {
     match self {
       :wrong_count(expected, found) => "the specimen needs {expected} measurements, and has {found}"
       :not_finite(measurement) => "measurement {measurement} of the specimen isn't finite"
+      :too_far_to_place => "the specimen's position on an axis overflows"
     }
   }
 }

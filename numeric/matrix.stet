@@ -92,6 +92,16 @@ pub fn Cholesky.whiten(self, edit vector: [F64]) {
   }
 }
 
+// Returns the weights that measure a vector as `direction` measures its whitened form.
+pub fn Cholesky.unwhiten_direction(self, take direction: List<F64>) -> List<F64> {
+  for at, row in reverse @rows {
+    direction[at] /= row[at]
+    for earlier in 0..at { direction[earlier] -= row[earlier] * direction[at] }
+  }
+
+  direction
+}
+
 // Returns the squared Mahalanobis distance between two points, or infinity if that overflows.
 pub fn Cholesky.squared_distance(self, point: [F64], center: [F64]) -> F64 {
   var offset = difference(point, center)

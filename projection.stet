@@ -1,0 +1,80 @@
+// The axes that best separate the classes' centers, which are known as canonical variates.
+
+part of discriminant
+
+// Positions on an axis are in units of the pooled spread, after shrinkage.
+pub type Axis {
+  // The standard deviation of the classes' centers along the axis, weighted by their priors.
+  pub readonly separation: F64,
+  // The axis's fraction of the squared separation along all the axes that there are.
+  pub readonly share: F64,
+  // How far along the axis one pooled standard deviation of each measurement moves a specimen. They
+  // follow `Model.kept`, and the axis points so that the largest of them is positive.
+  pub readonly weights: List<F64>,
+}
+
+pub type Projection {
+  // The axis that separates best comes first.
+  pub readonly axes: List<Axis>,
+  measurement_count: Size,
+  variables: List<Variable>,
+  origin: List<F64>,
+  deviations: List<F64>,
+}
+
+// An axis with less separation than this is made of rounding errors.
+const least_separation = 1e-8
+
+// Returns up to `axis_count` axes. There are only as many as the classes' centers span, which is at
+// most the number of kept measurements, and at most one less than the number of classes.
+pub fn Model.projection(self, axis_count: Size = 2) -> Projection {
+  origin = List.filled_by(@variables.size, at => {
+    math.sum_of(@classes, class => class.prior * class.standard_center[at])
+  })
+
+  spread = Cholesky.of(@pooled)
+  vectors = directions.principal(@classes.map(class => {
+    var offset = matrix.difference(class.standard_center, origin)
+    spread.whiten(edit offset)
+    offset.map(value => value * class.prior.sqrt())
+  }))
+
+  total = math.sum_of(vectors, vector => math.dot(vector, vector))
+  deviations = List.filled_by(@variables.size, at => @pooled.deviation(at))
+  var axes = List<Axis>()
+  for vector in vectors.first_items(axis_count) {
+    separation = math.dot(vector, vector).sqrt()
+    if separation < least_separation { break }
+
+    direction = spread.unwhiten_direction(vector.map(value => value / separation))
+    weights = List.filled_by(direction.size, at => direction[at] * deviations[at])
+    axes.push(Axis {
+      separation,
+      share: separation * separation / total,
+      weights: with_largest_positive(weights),
+    })
+  }
+
+  Projection {
+    axes,
+    measurement_count: @measurement_count,
+    variables: @variables,
+    origin,
+    deviations,
+  }
+}
+
+fn with_largest_positive(weights: [F64]) -> List<F64> {
+  largest = weights.max_by(weight => weight.abs()) else panic("an axis has a measurement")
+  weights.map(weight => weight * largest.sign())
+}
+
+// Returns a specimen's position on each axis. It takes the same measurements as `Model.classify`.
+pub fn Projection.place(self, measurements: [F64]) -> List<F64> fails SpecimenError {
+  check_specimen(measurements, @measurement_count, @variables)
+  point = standardize(measurements, @variables)
+  offset = List.filled_by(point.size, at => (point[at] - @origin[at]) / @deviations[at])
+  position = @axes.map(axis => math.dot(axis.weights, offset))
+  if not position.all(value => value.is_finite()) { fail :too_far_to_place }
+  position
+}
