@@ -6,9 +6,11 @@
 
 pub module
 
-part options, fitting, model, projection
+part options, fitting, model, projection, confusion, validation
 
 import math
+import parallel
+import unicode
 import ./numeric/blending
 import ./numeric/chi_square
 import ./numeric/directions

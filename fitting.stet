@@ -5,6 +5,7 @@ part of discriminant
 // Examples, measurements and costs are numbered from 0.
 pub type FitError =
   | too_few_examples
+  | too_few_to_leave_out
   | wrong_count(example: Int)
   | not_finite(example: Int, measurement: Int)
   | unknown_label(cost: Int)
@@ -15,6 +16,7 @@ pub FitError is Shown {
   fn text(self) -> Text {
     match self {
       :too_few_examples => "no class has the two examples that it takes to estimate a spread"
+      :too_few_to_leave_out => "leaving examples out would leave no class with two of them"
       :wrong_count(example) =>
         "example {example} and example 0 differ in their number of measurements"
       :not_finite(example, measurement) =>
@@ -32,27 +34,37 @@ pub fn fit<Label: Key + Copy + Owned>(
   examples: [Example<Label>],
   options: Options<Label> = Options {},
 ) -> Model<Label> fails FitError {
-  check_examples(examples)
-  options.check_labels(examples)
+  // `cross_validate` is proved to use this same estimate.
+  claim if succeeds { identical(result, estimate(examples, options)) }
+
+  check_input(examples, options)
   estimate(examples, options)
 }
 
-fn check_examples<Label: Key + Copy + Owned>(examples: [Example<Label>]) fails FitError {
+fn check_input<Label: Key + Copy + Owned>(examples: [Example<Label>], options: Options<Label>)
+    fails FitError {
+  if not shows_a_spread(examples) { fail :too_few_examples }
   for at, example in examples {
     if example.measurements.size != examples[0].measurements.size { fail :wrong_count(at) }
     if example.measurements.find_where(value => not value.is_finite()) is some(measurement) {
       fail :not_finite(at, measurement)
     }
   }
+
+  options.check_labels(examples)
 }
 
+// Says whether any class has two examples.
+fn shows_a_spread<Label: Key + Copy + Owned>(examples: [Example<Label>]) -> Bool {
+  members_by_label(examples).size < examples.size
+}
+
+// The options may name labels that the examples lack, as they do when a whole class is left out.
 fn estimate<Label: Key + Copy + Owned>(
   examples: [Example<Label>],
   options: Options<Label>,
-) -> Model<Label> fails FitError {
+) -> Model<Label> {
   members = members_by_label(examples)
-  if members.size == examples.size { fail :too_few_examples }
-
   variables = choose_measurements(examples, members, options)
   sample = sample_of(examples, members, variables)
   blend = blending.choose(options.blends, sample)

@@ -151,6 +151,10 @@ pub fn Model.classify(self, measurements: [F64]) -> Verdict<Label> fails Specime
   }
 
   check_specimen(measurements, @measurement_count, @variables)
+  @verdict(measurements)
+}
+
+fn Model.verdict(self, measurements: [F64]) -> Verdict<Label> {
   assessments = @assess(standardize(measurements, @variables))
   Verdict { decision: decide(assessments, @distance_limit), assessments }
 }
