@@ -154,6 +154,16 @@ pub fn Model.classify(self, measurements: [F64]) -> Verdict<Label> fails Specime
   @verdict(measurements)
 }
 
+// Specimens that differ only in dropped measurements get the same verdict.
+pub proof fn dropped_measurements_are_ignored(model: Model<Int>, a: [F64], b: [F64]) {
+  require a.size == b.size
+  require every position in model.kept() { identical(a.get(position), b.get(position)) }
+
+  claim if model.classify(a) succeeds and model.classify(b) succeeds {
+    identical(model.classify(a), model.classify(b))
+  }
+}
+
 fn Model.verdict(self, measurements: [F64]) -> Verdict<Label> {
   assessments = @assess(standardize(measurements, @variables))
   Verdict { decision: decide(assessments, @distance_limit), assessments }

@@ -1,0 +1,124 @@
+// The rules have to hold for tiny, flat, repeated and extreme examples too.
+
+import discriminant { Example, Options, Selection, Verdict, cross_validate, fit, linear, quadratic }
+import math
+import random
+import ./helpers { are_near, cloud }
+
+type Kind = ash | elm | oak
+
+// With so few values, examples often coincide, and measurements are often constant or collinear.
+type Level = Int where 0 <= it <= 2
+
+type Method = automatic | all_linear | all_quadratic
+
+fn options_for(method: Method, selection: Selection) -> Options<Kind> {
+  match method {
+    :automatic => Options { selection }
+    :all_linear => Options { selection, blends: [linear] }
+    :all_quadratic => Options { selection, blends: [quadratic] }
+  }
+}
+
+fn is_sound(verdict: Verdict<Kind>) -> Bool {
+  math.sum_of(verdict.assessments, each => each.probability).is_near(1.0, 1e-12)
+    and every each in verdict.assessments {
+      0.0 <= each.probability <= 1.0
+        and each.distance >= 0.0
+        and each.expected_cost.is_near(1.0 - each.probability, 1e-12)
+    }
+}
+
+fn spare_examples(examples: [Example<Kind>]) -> Int {
+  examples.size - Set.of(examples.map(example => example.label)).size
+}
+
+fn expect_sound_answers(examples: [Example<Kind>], options: Options<Kind>, specimen: [F64]) {
+  if spare_examples(examples) == 0 {
+    expect fit(examples, options) fails :too_few_examples
+    return
+  }
+
+  model = fit(examples, options)
+  expect is_sound(model.classify(specimen))
+
+  projection = model.projection(9)
+  expect projection.axes.size <= min(model.classes.size - 1, model.kept().size)
+  for example in examples {
+    expect is_sound(model.classify(example.measurements))
+    expect projection.place(example.measurements).size == projection.axes.size
+  }
+
+  if spare_examples(examples) == 1 {
+    expect cross_validate(examples, options) fails :too_few_to_leave_out
+    return
+  }
+
+  confusion = cross_validate(examples, options)
+  for at, label in confusion.rows {
+    expect confusion.counts[at].sum() == examples.count(example => example.label == label)
+  }
+}
+
+test "examples on a coarse grid get sound answers" (
+  rows: List<(Kind, [Level; 4])>,
+  specimen: [Level; 4],
+  method: Method,
+  selection: Selection,
+) {
+  examples =
+    rows.map(((label, levels)) => Example { label, measurements: levels.map(level => F64(level)) })
+  expect_sound_answers(examples, options_for(method, selection), specimen.map(level => F64(level)))
+}
+
+type Finite = F64 where it.is_finite()
+
+test "any finite measurements get sound answers" (
+  rows: List<(Kind, [Finite; 3])>,
+  specimen: [Finite; 3],
+  method: Method,
+  selection: Selection,
+) {
+  examples =
+    rows.map(((label, values)) => Example { label, measurements: values.map(value => F64(value)) })
+  expect_sound_answers(examples, options_for(method, selection), specimen.map(value => F64(value)))
+}
+
+test "many collinear measurements get sound answers" {
+  var rng = random.new(1)
+  examples = List.filled_by(9, at => {
+    (level, slope) = (F64(at % 3) + rng.normal(), rng.normal())
+    Example {
+      label: Kind.all[at % 3],
+      measurements: List.filled_by(60, step => level + slope * F64(step) / 1e3),
+    }
+  })
+
+  options = options_for(each(Method.all_linear, Method.all_quadratic), each(Selection.all))
+  expect_sound_answers(examples, options, [1.0; 60])
+}
+
+fn in_other_units(measurements: [F64]) -> List<F64> {
+  [measurements[0] * 1e-200, measurements[1] * -1.8 + 32.0, (measurements[2] + 1e3) * 1e200]
+}
+
+test "a change of units changes no answer" (seed: u32) {
+  var rng = random.new(seed)
+  examples = cloud(edit rng, "a", 8 + rng.below(8), [0.0; 3], [1.0; 3])
+    + cloud(edit rng, "b", 1 + rng.below(12), [2.0, 1.0, 0.0], [1.0, 1.0, 4.0])
+    + cloud(edit rng, "c", 1 + rng.below(4), [0.0, 3.0, 1.0], [1.0; 3])
+  model = fit(examples)
+  converted = fit(examples.map(example => Example {
+    ..example,
+    measurements: in_other_units(example.measurements),
+  }))
+
+  expect converted.kept() == model.kept() and converted.blend == model.blend
+
+  specimen = List.filled_by(3, _ => 2.0 * rng.normal())
+  (before, after) = (model.classify(specimen), converted.classify(in_other_units(specimen)))
+  expect before.decision == after.decision
+  for label in ["a", "b", "c"] {
+    expect before.probability(label).is_near(after.probability(label), 1e-8)
+  }
+}
