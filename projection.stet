@@ -22,8 +22,10 @@ pub type Projection {
   deviations: List<F64>,
 }
 
-// An axis with less separation than this is made of rounding errors.
-const least_separation = 1e-8
+// Rounding errors can look like a faint axis, and they grow with the separation on the real ones.
+fn is_rounding_error(separation: F64, total_squared: F64) -> Bool {
+  separation < 1e-8 * max(1.0, total_squared.sqrt())
+}
 
 // Returns up to `axis_count` axes. There are only as many as the classes' centers span, which is at
 // most the number of kept measurements, and at most one less than the number of classes.
@@ -44,7 +46,7 @@ pub fn Model.projection(self, axis_count: Size = 2) -> Projection {
   var axes = List<Axis>()
   for vector in vectors.first_items(axis_count) {
     separation = math.dot(vector, vector).sqrt()
-    if separation < least_separation { break }
+    if is_rounding_error(separation, total) { break }
 
     direction = spread.unwhiten_direction(vector.map(value => value / separation))
     weights = List.filled_by(direction.size, at => direction[at] * deviations[at])

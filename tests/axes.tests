@@ -27,6 +27,17 @@ test "centers that lie on a line have one axis" {
   expect fit(examples, Options<Int> { selection: :keep_all }).projection().axes.size == 1
 }
 
+test "rounding errors beside a very strong axis don't make another" {
+  examples: List<Example<Int>> = [
+    Example { label: 0, measurements: [1.0, 0.0, 0.0] },
+    Example { label: 1, measurements: [0.0, 0.0, 0.0] },
+    Example { label: 1, measurements: [1e-9, -1e-13, 0.8890083841188234] },
+  ]
+
+  model = fit(examples, Options<Int> { blends: [linear], selection: :keep_all })
+  expect model.projection().axes.size == 1
+}
+
 test "classes with the same center have no axes" {
   examples = on_a_line("tight", [-0.1, 0.0, 0.1]) + on_a_line("wide", [-7.0, 0.0, 7.0])
   projection = fit(examples, Options<Text> { selection: :keep_all }).projection()
