@@ -17,3 +17,24 @@
 5. Class probabilities are between 0 and 1 and add up to 1, however small or flat a class is.
 6. A measurement that was dropped never changes an answer.
 7. The units that I measure in don't change an answer.
+
+## Other rules
+- Classes are listed in the order in which the examples first show them. A tie in expected cost goes
+  to the earlier class.
+- A specimen exactly at the distance limit is familiar.
+- A familiar specimen gets the cheapest label, even if that class is one that it's far from.
+- An unfamiliar specimen still has probabilities. If all its distances overflow, they're the priors.
+- A coverage limit takes the estimated spreads as exact, so with few examples more specimens are
+  unfamiliar than it suggests. The confusion table shows how many.
+- Costs and priors have no part in choosing the measurements or the blend.
+- With p measurements kept, a class of up to p + 1 examples borrows at least p + 1 examples' worth of
+  the pooled spread, even in a quadratic fit.
+- While a blend is chosen, the variances that shrinkage moves toward include the left-out example.
+  That example is never the one that a confusion table is judging.
+- Every class's standard deviation is at least a millionth of that of all the examples together.
+- A measurement that's the same in every example is always dropped. Of two that repeat each other,
+  the stepwise search keeps the earlier one.
+- If no measurement helps, none is kept, and the priors and costs decide.
+- Examples of a single class can be fitted. That model keeps every measurement that varies.
+- A confusion table is refused if leaving out a fold would leave no class with two examples.
+- Axes only show differences between centers, so classes that differ only in spread have none.
