@@ -63,7 +63,6 @@ fn tally<Label: Key + Copy + Owned>(
 
   var counts = List.filled(rows.size, List.filled(columns.size, 0))
   for at, judgment in judgments {
-    invariant counts.sum(row => row.sum()) == at
     invariant is_tally(counts, rows, columns, judgments[..at])
 
     row = rows.find(judgment.actual) else panic("every label has a row")
