@@ -31,7 +31,8 @@
   the pooled spread, even in a quadratic fit.
 - While a blend is chosen, the variances that shrinkage moves toward include the left-out example.
   That example is never the one that a confusion table is judging.
-- Every class's standard deviation is at least a millionth of that of all the examples together.
+- Every class's standard deviation is at least a millionth of that of all the examples together, and
+  at least a quarter of a millionth of the widest class's.
 - A measurement that's the same in every example is always dropped. Of two that repeat each other,
   the stepwise search keeps the earlier one.
 - If no measurement helps, none is kept, and the priors and costs decide.

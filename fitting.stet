@@ -65,8 +65,8 @@ fn estimate<Label: Key + Copy + Owned>(
   options: Options<Label>,
 ) -> Model<Label> {
   members = members_by_label(examples)
-  variables = choose_measurements(examples, members, options)
-  sample = sample_of(examples, members, variables)
+  chosen = choose_measurements(examples, members, options)
+  (variables, sample) = with_room_for_every_class(examples, members, chosen)
   blend = blending.choose(options.blends, sample)
   labels = members.keys()
   log_priors = options.priors.logs(members)
@@ -115,6 +115,24 @@ fn varying_measurements<Label: Key + Copy + Owned>(examples: [Example<Label>]) -
   }
 
   variables
+}
+
+// A rare class can be far wider than all the examples together, and its rounding errors would then
+// swamp the variance floor. Such a measurement gets a larger unit, so that all the classes still
+// have the same floor.
+fn with_room_for_every_class<Label: Key + Copy + Owned>(
+  examples: [Example<Label>],
+  members: Map<Label, List<Int>>,
+  take variables: List<Variable>,
+) -> (List<Variable>, Sample) {
+  sample = sample_of(examples, members, variables)
+  excesses =
+    List.filled_by(variables.size, at => sample.widest_deviation(at) / matrix.max_deviation)
+  if excesses.all(excess => excess <= 1.0) { return (variables, sample) }
+
+  for at, excess in excesses { variables[at].scale.enlarge_unit(max(excess, 1.0)) }
+  rescaled = sample_of(examples, members, variables)
+  (variables, rescaled)
 }
 
 fn sample_of<Label: Key + Copy + Owned>(

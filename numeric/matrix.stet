@@ -33,6 +33,10 @@ pub fn Symmetric.restricted_to(self, kept: [Int]) -> Symmetric {
 // so this is well above rounding errors, and far below any spread that real data shows.
 pub const variance_floor = 1e-12
 
+// The widest spread whose rounding errors stay well below the floor. Errors that pass the floor
+// grow with each collinear variable, until the factor overflows.
+pub const max_deviation = 4.0
+
 // Returns a variable's standard deviation in a covariance, with the floor added.
 pub fn Symmetric.deviation(self, variable: Int) -> F64 {
   (@at(variable, variable) + variance_floor).sqrt()

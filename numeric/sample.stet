@@ -66,3 +66,14 @@ pub fn Sample.dimensions(self) -> Size { @pooled.size() }
 
 // The degrees of freedom in the pooled covariance.
 pub fn Sample.freedom(self) -> Int { @size - @groups.size }
+
+// Returns the largest standard deviation that any group has in a variable.
+pub fn Sample.widest_deviation(self, variable: Int) -> F64 {
+  var widest = 0.0
+  for group in @groups {
+    if group.freedom() == 0 { continue }
+    widest = max(widest, group.scatter.at(variable, variable) / F64(group.freedom()))
+  }
+
+  widest.sqrt()
+}

@@ -6,4 +6,5 @@ test "groups have centers and scatters, which are pooled by their degrees of fre
   sample = Sample.new([three, Group.new([[9.0, 9.0]])])
   expect sample.size == 4 and sample.freedom() == 2 and sample.dimensions() == 2
   expect sample.pooled.at(1, 0) == 1.5 and sample.total.at(0, 0) == 25.0
+  expect sample.widest_deviation(0) == 1.0 and sample.widest_deviation(1) == (3.0).sqrt()
 }

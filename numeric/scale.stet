@@ -21,6 +21,9 @@ pub fn Scale.of(values: [F64]) -> Scale? {
 
 pub fn Scale.standardize(self, value: F64) -> F64 { (value.ldexp(-@exponent) - @mean) / @deviation }
 
+// Makes the standard unit `factor` times as long.
+pub fn Scale.enlarge_unit(edit self, factor: F64) { @deviation *= factor }
+
 // Converts a position back to the user's units.
 pub fn Scale.restore(self, position: F64) -> F64 {
   (position * @deviation + @mean).ldexp(@exponent)

@@ -98,6 +98,32 @@ test "many collinear measurements get sound answers" {
   expect_sound_answers(examples, options, [1.0; 60])
 }
 
+// Thirty measurements that are all mixes of the same two quantities.
+fn mixed(quantities: [F64; 2]) -> List<F64> {
+  List.filled_by(30, at => F64(at).cos() * quantities[0] + F64(at).sin() * quantities[1])
+}
+
+test "repeated measurements don't change the answers for a rare class that's far wider" {
+  set_time_limit(120s)
+  var rng = random.new(1)
+  plain = cloud(edit rng, "common", 100_000, [0.0; 2], [1.0; 2])
+    + cloud(edit rng, "rare", 32, [0.0; 2], [1e3; 2])
+  repeated = plain.map(example => Example {
+    ..example,
+    measurements: mixed([example.measurements[0], example.measurements[1]]),
+  })
+
+  options = Options<Text> { blends: [quadratic], selection: :keep_all }
+  (of_plain, of_repeated) = (fit(plain, options), fit(repeated, options))
+  for specimen in [[500.0, -800.0], [5.0, 4.6], [1.0, 0.0]] {
+    expected = of_plain.classify(specimen).assessments
+    for at, actual in of_repeated.classify(mixed(specimen)).assessments {
+      expect (actual.distance / expected[at].distance).is_near(1.0, 1e-4)
+      expect actual.probability.is_near(expected[at].probability, 0.01)
+    }
+  }
+}
+
 fn in_other_units(measurements: [F64]) -> List<F64> {
   [measurements[0] * 1e-200, measurements[1] * -1.8 + 32.0, (measurements[2] + 1e3) * 1e200]
 }
