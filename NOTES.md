@@ -8,6 +8,10 @@
   and by default the one that holds 99.9% of a normal class.
 - **How much of the fit has to exclude an example?** Here all of it does, including the choice of
   measurements and of sharing. That costs one whole fit for each example.
+- **Should rounding be allowed to settle an exact tie?** Rules 3 and 7 pull apart for a specimen that
+  lies exactly between two classes, as it can with whole-number measurements. Here rule 3 wins: the
+  expected costs are compared to the last bit, so a change of units can tip the label. It can also
+  tip a specimen that's exactly at the limit, and swap or turn two axes that separate equally well.
 
 ## Rules that must always hold
 1. Each of my examples appears exactly once in the confusion table.
@@ -39,3 +43,5 @@
 - Examples of a single class can be fitted. That model keeps every measurement that varies.
 - A confusion table is refused if leaving out a fold would leave no class with two examples.
 - Axes only show differences between centers, so classes that differ only in spread have none.
+- If an axis's largest weights tie, the earlier one is positive. Reversing a measurement's scale may
+  mirror an axis.

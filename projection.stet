@@ -66,9 +66,12 @@ pub fn Model.projection(self, axis_count: Size = 2) -> Projection {
   }
 }
 
+// A tie goes to the earlier weight. If rounding settled it, a change of units could mirror a plot.
 fn with_largest_positive(weights: [F64]) -> List<F64> {
-  largest = weights.max_by(weight => weight.abs()) else panic("an axis has a measurement")
-  weights.map(weight => weight * largest.sign())
+  largest = weights.map(weight => weight.abs()).max() else panic("an axis has a measurement")
+  leading = weights.first_where(weight => weight.abs() >= largest * (1.0 - 1e-9))
+    else panic("one weight is the largest")
+  weights.map(weight => weight * leading.sign())
 }
 
 // Returns a specimen's position on each axis. It takes the same measurements as `Model.classify`.

@@ -3,7 +3,7 @@
 import discriminant { Example, Options, Selection, Verdict, cross_validate, fit, linear, quadratic }
 import math
 import random
-import ./helpers { are_near, cloud }
+import ./helpers { cloud }
 
 type Kind = ash | elm | oak
 
@@ -121,30 +121,5 @@ test "repeated measurements don't change the answers for a rare class that's far
       expect (actual.distance / expected[at].distance).is_near(1.0, 1e-4)
       expect actual.probability.is_near(expected[at].probability, 0.01)
     }
-  }
-}
-
-fn in_other_units(measurements: [F64]) -> List<F64> {
-  [measurements[0] * 1e-200, measurements[1] * -1.8 + 32.0, (measurements[2] + 1e3) * 1e200]
-}
-
-test "a change of units changes no answer" (seed: u32) {
-  var rng = random.new(seed)
-  examples = cloud(edit rng, "a", 8 + rng.below(8), [0.0; 3], [1.0; 3])
-    + cloud(edit rng, "b", 1 + rng.below(12), [2.0, 1.0, 0.0], [1.0, 1.0, 4.0])
-    + cloud(edit rng, "c", 1 + rng.below(4), [0.0, 3.0, 1.0], [1.0; 3])
-  model = fit(examples)
-  converted = fit(examples.map(example => Example {
-    ..example,
-    measurements: in_other_units(example.measurements),
-  }))
-
-  expect converted.kept() == model.kept() and converted.blend == model.blend
-
-  specimen = List.filled_by(3, _ => 2.0 * rng.normal())
-  (before, after) = (model.classify(specimen), converted.classify(in_other_units(specimen)))
-  expect before.decision == after.decision
-  for label in ["a", "b", "c"] {
-    expect before.probability(label).is_near(after.probability(label), 1e-8)
   }
 }

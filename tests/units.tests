@@ -1,0 +1,74 @@
+// The units that a user measures in don't change an answer.
+
+import discriminant { Example, Options, cross_validate, fit }
+import random
+import ./helpers { are_near, cloud }
+
+// With a `direction` of -1, the second measurement's scale also runs backward.
+fn in_other_units(measurements: [F64], direction: F64) -> List<F64> {
+  [
+    measurements[0] * 1e-200,
+    measurements[1] * 1.8 * direction + 32.0,
+    (measurements[2] + 1e3) * 1e200,
+  ]
+}
+
+fn all_in_other_units(examples: [Example<Text>], direction: F64) -> List<Example<Text>> {
+  examples.map(example => Example {
+    ..example,
+    measurements: in_other_units(example.measurements, direction),
+  })
+}
+
+fn three_classes(edit rng: random.Rng) -> List<Example<Text>> {
+  cloud(edit rng, "a", 8 + rng.below(8), [0.0; 3], [1.0; 3])
+    + cloud(edit rng, "b", 1 + rng.below(12), [2.0, 1.0, 0.0], [1.0, 1.0, 4.0])
+    + cloud(edit rng, "c", 1 + rng.below(4), [0.0, 3.0, 1.0], [1.0; 3])
+}
+
+test "a change of units changes no verdict" (seed: u32) {
+  var rng = random.new(seed)
+  examples = three_classes(edit rng)
+  (model, converted) = (fit(examples), fit(all_in_other_units(examples, -1.0)))
+  expect converted.kept() == model.kept() and converted.blend == model.blend
+
+  specimen = List.filled_by(3, _ => 2.0 * rng.normal())
+  (before, after) = (model.classify(specimen), converted.classify(in_other_units(specimen, -1.0)))
+  expect before.decision == after.decision
+  for at, assessment in before.assessments {
+    expect assessment.probability.is_near(after.assessments[at].probability, 1e-8)
+    expect assessment.distance.is_near(after.assessments[at].distance, 1e-7)
+  }
+}
+
+test "a change of units changes no axis or position" (seed: u32) {
+  var rng = random.new(seed)
+  examples = three_classes(edit rng)
+  before = fit(examples).projection()
+  after = fit(all_in_other_units(examples, 1.0)).projection()
+  expect are_near(before.axes.map(axis => axis.share), after.axes.map(axis => axis.share), 1e-8)
+  for at, axis in before.axes { expect are_near(axis.weights, after.axes[at].weights, 1e-7) }
+
+  specimen = List.filled_by(3, _ => 2.0 * rng.normal())
+  expect are_near(before.place(specimen), after.place(in_other_units(specimen, 1.0)), 1e-7)
+}
+
+test "a change of units changes no judgment" {
+  var rng = random.new(each(0..5))
+  examples = three_classes(edit rng)
+  converted = all_in_other_units(examples, -1.0)
+  expect cross_validate(converted).judgments == cross_validate(examples).judgments
+}
+
+test "an axis with two equal and opposite weights points the same way in any units" {
+  unit = each(1.0, 0.1, 2.54, 0.3048, 1.8, 7.0)
+  var examples = List<Example<Int>>()
+  for label, shift in [0.0, 5.0] {
+    for (x, y) in [(1.0, 0.0), (-1.0, 0.0), (0.0, 1.0), (0.0, -1.0)] {
+      examples.push(Example { label, measurements: [(x + shift) * unit, y - shift] })
+    }
+  }
+
+  axis = fit(examples, Options<Int> { selection: :keep_all }).projection().axes[0]
+  expect are_near(axis.weights, [0.70711, -0.70711], 1e-5)
+}
