@@ -88,6 +88,13 @@ pub SpecimenError is Shown {
   }
 }
 
+// A specimen needs a place for every measurement, and a finite value for each that was kept.
+spec fn is_usable(measurements: [F64], measurement_count: Int, kept: [Int]) -> Bool {
+  measurements.size == measurement_count and every position in kept {
+    measurements.get(position) is some(value) and value.is_finite()
+  }
+}
+
 fn check_specimen(measurements: [F64], expected: Size, variables: [Variable]) fails SpecimenError {
   if measurements.size != expected { fail :wrong_count(expected, measurements.size) }
   for variable in variables {
@@ -140,10 +147,7 @@ pub fn Model.classify(self, measurements: [F64]) -> Verdict<Label> fails Specime
   }
 
   // No usable specimen is turned away, and no missing value is passed off as a measurement.
-  claim succeeds
-    == (measurements.size == @measurement_count and every position in @kept() {
-      measurements.get(position) is some(value) and value.is_finite()
-    })
+  claim succeeds == is_usable(measurements, @measurement_count, @kept())
 
   // Nobody is given a label that the model has no class for.
   claim if succeeds and result.decision is :label(label) {

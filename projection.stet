@@ -30,6 +30,9 @@ fn is_rounding_error(separation: F64, total_squared: F64) -> Bool {
 // Returns up to `axis_count` axes. There are only as many as the classes' centers span, which is at
 // most the number of kept measurements, and at most one less than the number of classes.
 pub fn Model.projection(self, axis_count: Size = 2) -> Projection {
+  // It takes the same measurements as the model.
+  claim result.measurement_count == @measurement_count and identical(result.variables, @variables)
+
   origin = List.filled_by(@variables.size, at => {
     math.sum_of(@classes, class => class.prior * class.standard_center[at])
   })
@@ -76,10 +79,43 @@ fn with_largest_positive(weights: [F64]) -> List<F64> {
 
 // Returns a specimen's position on each axis. It takes the same measurements as `Model.classify`.
 pub fn Projection.place(self, measurements: [F64]) -> List<F64> fails SpecimenError {
+  claim (succeeds or fails :too_far_to_place)
+    == is_usable(measurements, @measurement_count, @variables.map(variable => variable.position))
+
+  // A usable specimen is only refused if its position overflows.
+  claim if succeeds or fails :too_far_to_place {
+    position = @position_of(standardize(measurements, @variables))
+    if every value in position { value.is_finite() } {
+      succeeds and identical(result, position)
+    } else {
+      fails
+    }
+  }
+
   check_specimen(measurements, @measurement_count, @variables)
-  point = standardize(measurements, @variables)
-  offset = List.filled_by(point.size, at => (point[at] - @origin[at]) / @deviations[at])
-  position = @axes.map(axis => math.dot(axis.weights, offset))
+  position = @position_of(standardize(measurements, @variables))
   if not position.all(value => value.is_finite()) { fail :too_far_to_place }
   position
+}
+
+fn Projection.position_of(self, point: [F64]) -> List<F64> {
+  offset = List.filled_by(point.size, at => (point[at] - @origin[at]) / @deviations[at])
+  @axes.map(axis => math.dot(axis.weights, offset))
+}
+
+// Specimens that differ only in dropped measurements get the same position.
+pub proof fn dropped_measurements_move_no_point(
+  model: Model<Int>,
+  axis_count: Size,
+  a: [F64],
+  b: [F64],
+) {
+  require a.size == b.size
+  require every position in model.kept() { identical(a.get(position), b.get(position)) }
+
+  claim if model.projection(axis_count) returns projection
+      and projection.place(a) returns point
+      and projection.place(b) returns other {
+    identical(point, other)
+  }
 }

@@ -30,6 +30,35 @@ test "a dropped measurement needn't be taken" {
   var partial = [F64.nan(); 8]
   for position in model.kept() { partial[position] = 0.5 }
   expect model.classify(partial) == model.classify([0.5; 8])
+  expect model.projection().place(partial) == model.projection().place([0.5; 8])
+}
+
+test "a model answers as if the dropped measurements had never been taken" (seed: u32) {
+  var examples = two_of_eight(seed)
+  for edit example in examples { example.measurements.insert(0, 7.0) }
+  model = fit(examples)
+  kept = model.kept()
+  expect kept.is_sorted() and not kept.has(0)
+
+  narrow = fit(
+    examples.map(example => Example {
+      ..example,
+      measurements: kept.map(position => example.measurements[position]),
+    }),
+    Options<Text> { selection: :keep_all },
+  )
+
+  expect model.distance_limit == narrow.distance_limit and model.blend == narrow.blend
+  for at, class in model.classes {
+    expect class.center == narrow.classes[at].center
+    expect class.standard_deviations == narrow.classes[at].standard_deviations
+  }
+
+  var rng = random.new(seed), specimen = [F64.nan(); 9]
+  for position in kept { specimen[position] = 3.0 * rng.normal() }
+  taken = kept.map(position => specimen[position])
+  expect model.classify(specimen) == narrow.classify(taken)
+  expect model.projection().place(specimen) == narrow.projection().place(taken)
 }
 
 test "a measurement that repeats an earlier one in other units is dropped" {
