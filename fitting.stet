@@ -37,6 +37,16 @@ pub fn fit<Label: Key + Copy + Owned>(
   // `cross_validate` is proved to use this same estimate.
   claim if succeeds { identical(result, estimate(examples, options)) }
 
+  // The limit is the one that was asked for, and coverage is of the measurements that were kept.
+  claim if succeeds {
+    match options.limit {
+      :coverage(fraction) =>
+        identical(result.distance_limit, chi_square.quantile(fraction, result.kept().size).sqrt())
+      :distance(distance) => result.distance_limit == distance
+      :unlimited => result.distance_limit == F64.max_value()
+    }
+  }
+
   check_input(examples, options)
   estimate(examples, options)
 }

@@ -1,5 +1,6 @@
-import discriminant { Cost, Example, Options, fit }
-import ./helpers { are_near, on_a_line }
+import discriminant { Cost, Example, Options, Selection, fit }
+import random
+import ./helpers { are_near, cloud, on_a_line }
 
 // The centers are 10 and 20, and both standard deviations are 2.
 fn mushrooms() -> List<Example<Text>> {
@@ -80,6 +81,24 @@ test "the default limit holds 99.9% of a normal class" {
 
   unlimited = fit(mushrooms(), Options<Text> { limit: :unlimited })
   expect unlimited.classify([1e6]).decision == :label("deadly")
+}
+
+// Only the first three of six measurements tell the classes apart.
+fn three_of_six(edit rng: random.Rng, count: Size) -> List<Example<Text>> {
+  cloud(edit rng, "a", count, [0.0; 6], [1.0; 6])
+    + cloud(edit rng, "b", count, [20.0, 20.0, 20.0, 0.0, 0.0, 0.0], [1.0; 6])
+}
+
+test "a coverage limit holds that much of a class, however many measurements are kept" {
+  // The squared limits are from a table of the chi-square distribution.
+  (selection, kept, square) = each((Selection.stepwise, 3, 6.251), (Selection.keep_all, 6, 10.645))
+  var rng = random.new(1)
+  model = fit(three_of_six(edit rng, 2_000), Options<Text> { limit: :coverage(0.9), selection })
+  expect model.kept().size == kept and model.distance_limit.powi(2).is_near(square, 1e-3)
+
+  specimens = three_of_six(edit rng, 2_000)
+  unfamiliar = specimens.count(each => model.classify(each.measurements).decision is :unfamiliar)
+  expect 340 <= unfamiliar <= 460
 }
 
 test "a specimen whose distances are huge or overflow is unfamiliar, and still has probabilities" {
