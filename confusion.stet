@@ -17,6 +17,7 @@ pub type Confusion<Label: Key + Copy + Owned> {
 }
   claim @counts.sum(row => row.sum()) == @judgments.size
   claim is_tally(@counts, @rows, @columns, @judgments)
+  claim every each in @judgments { @rows.has(each.actual) and @columns.has(each.decision) }
 
 // Each cell counts the judgments that have its row's label and its column's decision.
 spec fn is_tally<Label: Key + Copy + Owned>(
@@ -60,6 +61,7 @@ fn tally<Label: Key + Copy + Owned>(
 
   claim result.sum(row => row.sum()) == judgments.size
   claim is_tally(result, rows, columns, judgments)
+  claim every each in judgments { rows.has(each.actual) and columns.has(each.decision) }
 
   var counts = List.filled(rows.size, List.filled(columns.size, 0))
   for at, judgment in judgments {
@@ -75,6 +77,8 @@ fn tally<Label: Key + Copy + Owned>(
 
 // Returns 0 for a label that no example has.
 pub fn Confusion.count(self, actual: Label, decision: Decision<Label>) -> Int {
+  claim result == @judgments.count(each => each.actual == actual and each.decision == decision)
+
   row = @rows.find(actual) else return 0
   column = @columns.find(decision) else return 0
   @counts[row][column]
@@ -82,6 +86,12 @@ pub fn Confusion.count(self, actual: Label, decision: Decision<Label>) -> Int {
 
 // Returns the fraction of the examples that got their own label.
 pub fn Confusion.accuracy(self) -> F64 {
+  // An example that was wrongly labeled or unfamiliar is never counted as right.
+  spec wrong = @judgments.count(each => each.decision is :label(label) and label != each.actual)
+  spec unfamiliar = @judgments.count(each => each.decision is :unfamiliar)
+
+  claim identical(result, F64(@judgments.size - wrong - unfamiliar) / F64(@judgments.size))
+
   F64(@judgments.count(each => each.decision == :label(each.actual))) / F64(@judgments.size)
 }
 

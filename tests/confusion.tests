@@ -62,6 +62,18 @@ test "an example that's alone in its class is counted, even if the options name 
   expect confusion.count("rare", :unfamiliar) == 1 and confusion.count("other", :unfamiliar) == 0
 }
 
+test "accuracy counts neither a wrong label nor an unfamiliar example as right" {
+  examples = on_a_line("low", [1.0, 2.0, 2.0, 3.0, 1.0, 3.0, 9.0])
+    + on_a_line("high", [8.0, 9.0, 9.0, 10.0, 8.0, 10.0])
+    + on_a_line("odd", [-40.0])
+  confusion = cross_validate(examples, Options<Text> { blends: [linear] })
+  expect confusion.rows == ["low", "high", "odd"]
+  expect confusion.columns == [:label("low"), :label("high"), :label("odd"), :unfamiliar]
+  expect confusion.counts == [[6, 1, 0, 0], [0, 6, 0, 0], [0, 0, 0, 1]]
+  expect confusion.accuracy() == 12.0 / 14.0
+  expect confusion.count("low", :label("other")) == 0
+}
+
 test "folds divide each class, even when the classes alternate" {
   examples =
     List.filled_by(20, at => Example<Int> { label: at % 2, measurements: [F64(at % 2 * 100 + at)] })

@@ -58,6 +58,9 @@ fn expect_sound_answers(examples: [Example<Kind>], options: Options<Kind>, speci
   for at, label in confusion.rows {
     expect confusion.counts[at].sum() == examples.count(example => example.label == label)
   }
+
+  diagonal = confusion.rows.sum(label => confusion.count(label, :label(label)))
+  expect confusion.accuracy() == F64(diagonal) / F64(examples.size)
 }
 
 test "examples on a coarse grid get sound answers" (
