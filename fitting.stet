@@ -47,6 +47,8 @@ pub fn fit<Label: Key + Copy + Owned>(
     }
   }
 
+  claim if succeeds { result.has_costs_of(options) }
+
   check_input(examples, options)
   estimate(examples, options)
 }

@@ -15,6 +15,16 @@ pub type Model<Label: Key + Copy + Owned> {
   // The spread that every class would have in a linear model with the same shrinkage.
   pooled: Symmetric,
 }
+  claim @costs.size == @classes.size and every row in @costs { row.size == @classes.size }
+
+// The model prices each pair of its classes as the options do.
+spec fn Model.has_costs_of(self, options: Options<Label>) -> Bool {
+  @costs.size == @classes.size and every row, decided in @classes {
+    @costs[row].size == @classes.size and every column, actual in @classes {
+      identical(@costs[row][column], options.given_cost(actual.label, decided.label))
+    }
+  }
+}
 
 // A measurement that the model uses, and its position among a specimen's measurements.
 type Variable { position: Size, scale: Scale }
@@ -146,6 +156,9 @@ pub fn Model.classify(self, measurements: [F64]) -> Verdict<Label> fails Specime
     }
   }
 
+  // Each label's costs are weighted by the probabilities that the verdict shows.
+  claim if succeeds { has_expected_costs(result.assessments, @costs) }
+
   // No usable specimen is turned away, and no missing value is passed off as a measurement.
   claim succeeds == is_usable(measurements, @measurement_count, @kept())
 
@@ -156,6 +169,21 @@ pub fn Model.classify(self, measurements: [F64]) -> Verdict<Label> fails Specime
 
   check_specimen(measurements, @measurement_count, @variables)
   @verdict(measurements)
+}
+
+// The expected costs are those of the costs that were given to `fit`.
+pub proof fn expected_costs_are_the_given_ones(
+  examples: [Example<Int>],
+  options: Options<Int>,
+  specimen: [F64],
+) {
+  claim if fit(examples, options) returns model and model.classify(specimen) returns verdict {
+    probabilities = verdict.assessments.map(each => each.probability)
+    every decided in verdict.assessments {
+      costs = verdict.assessments.map(actual => options.given_cost(actual.label, decided.label))
+      identical(decided.expected_cost, math.dot(costs, probabilities))
+    }
+  }
 }
 
 // Specimens that differ only in dropped measurements get the same verdict.
@@ -173,24 +201,51 @@ fn Model.verdict(self, measurements: [F64]) -> Verdict<Label> {
   Verdict { decision: decide(assessments, @distance_limit), assessments }
 }
 
+spec fn has_expected_costs<Label: Key + Copy + Owned>(
+  assessments: [Assessment<Label>],
+  costs: [List<F64>],
+) -> Bool {
+  probabilities = assessments.map(each => each.probability)
+  costs.size == assessments.size and every at, each in assessments {
+    costs[at].size == assessments.size
+      and identical(each.expected_cost, math.dot(costs[at], probabilities))
+  }
+}
+
 fn Model.assess(self, point: [F64]) -> List<Assessment<Label>> {
+  claim result.size == @classes.size
+    and every at, class in @classes { result[at].label == class.label }
+  claim has_expected_costs(result, @costs)
+
   squares = @classes.map(class => class.spread.squared_distance(point, class.standard_center))
   probabilities = @probabilities(squares)
   var assessments = List<Assessment<Label>>()
   for at, class in @classes {
+    invariant assessments.size == at
+    invariant every done, each in assessments {
+      each.label == @classes[done].label
+        and identical(each.probability, probabilities[done])
+        and identical(each.expected_cost, mean_cost(@costs[done], probabilities))
+    }
+
     assessments.push(Assessment {
       label: class.label,
       probability: probabilities[at],
       distance: squares[at].sqrt(),
-      expected_cost: math.dot(@costs[at], probabilities),
+      expected_cost: mean_cost(@costs[at], probabilities),
     })
   }
 
+  prove identical(assessments.map(each => each.probability), probabilities)
   assessments
 }
 
+fn mean_cost(costs: [F64], probabilities: [F64]) -> F64 { math.dot(costs, probabilities) }
+
 // Applies Bayes' rule to the squared distances from the classes.
 fn Model.probabilities(self, squares: [F64]) -> List<F64> {
+  claim result.size == @classes.size
+
   // Distances that all overflow can't be compared, so they leave the priors as they were.
   if squares.all(square => not square.is_finite()) { return @classes.map(class => class.prior) }
 

@@ -55,6 +55,8 @@ fn Limit.as_distance(self, dimensions: Size) -> F64 {
 
 // A label that no example has is probably misspelled, and ignoring it would change the decisions.
 fn Options.check_labels(self, examples: [Example<Label>]) fails FitError {
+  claim if succeeds { @prices_each_pair_once() }
+
   labels = Set.of(examples.map(example => example.label))
   var priced = Set<(Label, Label)>()
   for at, cost in @costs {
@@ -66,8 +68,33 @@ fn Options.check_labels(self, examples: [Example<Label>]) fails FitError {
   if @priors is :weights(weights) and Set.of(weights.keys()) != labels { fail :mismatched_priors }
 }
 
+// What the user said that a decision costs, or else the usual 1 for a mistake and 0 otherwise.
+spec fn Options.given_cost(self, actual: Label, decided: Label) -> F64 {
+  match @costs.find_where(cost => cost.actual == actual and cost.decided == decided) {
+    some(at) => @costs[at].amount
+    none => if actual == decided { 0.0 } else { 1.0 }
+  }
+}
+
+spec fn Options.prices_each_pair_once(self) -> Bool {
+  every b in 0..@costs.size {
+    every a in 0..b {
+      @costs[a].actual != @costs[b].actual or @costs[a].decided != @costs[b].decided
+    }
+  }
+}
+
 // Returns the costs by decided class, and then by actual class.
 fn Options.cost_table(self, labels: [Label]) -> List<List<F64>> {
+  claim result.size == labels.size and every row in result { row.size == labels.size }
+  claim if @prices_each_pair_once() {
+    every row, decided in labels {
+      every column, actual in labels {
+        identical(result[row][column], @given_cost(actual, decided))
+      }
+    }
+  }
+
   listed = Map.of(@costs, cost => ((cost.actual, cost.decided), cost.amount))
   labels.map(decided => labels.map(actual => {
     usual = if actual == decided { 0.0 } else { 1.0 }
