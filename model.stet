@@ -112,7 +112,8 @@ fn check_specimen(measurements: [F64], expected: Size, variables: [Variable]) fa
   }
 }
 
-// How a specimen compares with one class.
+// How a specimen compares with one class. None of its numbers is NaN, which would lose every
+// comparison and so let a label be chosen for no reason.
 pub data Assessment<Label: Key + Copy + Owned> {
   label: Label,
   // The probability of this class, supposing that the specimen is from one of the known classes.
@@ -121,7 +122,7 @@ pub data Assessment<Label: Key + Copy + Owned> {
   distance: F64,
   // What it would cost, on average, to give the specimen this label.
   expected_cost: F64,
-}
+} where 0.0 <= probability <= 1.0 and distance >= 0.0 and expected_cost >= 0.0
 
 pub type Decision<Label: Key + Copy + Owned> = label(Label) | unfamiliar
 
@@ -149,12 +150,7 @@ pub fn Model.classify(self, measurements: [F64]) -> Verdict<Label> fails Specime
       == every each in result.assessments { each.distance > @distance_limit }
   }
 
-  claim if succeeds and result.decision is :label(label) {
-    any chosen in result.assessments {
-      chosen.label == label
-        and every other in result.assessments { not (other.expected_cost < chosen.expected_cost) }
-    }
-  }
+  claim if succeeds and result.decision is :label(label) { is_cheapest(label, result.assessments) }
 
   // Each label's costs are weighted by the probabilities that the verdict shows.
   claim if succeeds { has_expected_costs(result.assessments, @costs) }
@@ -166,6 +162,9 @@ pub fn Model.classify(self, measurements: [F64]) -> Verdict<Label> fails Specime
   claim if succeeds and result.decision is :label(label) {
     @classes.any(class => class.label == label)
   }
+
+  // `cross_validate` is proved to use this same verdict.
+  claim if succeeds { identical(result, @verdict(measurements)) }
 
   check_specimen(measurements, @measurement_count, @variables)
   @verdict(measurements)
@@ -260,11 +259,25 @@ fn normalize_logs(logs: [F64]) -> List<F64> {
   logs.map(log => (log - highest) - log_total)
 }
 
+// No class has a lower expected cost than the label's, and every earlier one has a higher.
+spec fn is_cheapest<Label: Key + Copy + Owned>(
+  label: Label,
+  assessments: [Assessment<Label>],
+) -> Bool {
+  any at, chosen in assessments {
+    chosen.label == label
+      and (every other in assessments { chosen.expected_cost <= other.expected_cost })
+      and every earlier in 0..at { chosen.expected_cost < assessments[earlier].expected_cost }
+  }
+}
+
 // A tie goes to the class that comes first.
 fn decide<Label: Key + Copy + Owned>(
   assessments: [Assessment<Label>],
   limit: F64,
 ) -> Decision<Label> {
+  claim if result is :label(label) { is_cheapest(label, assessments) }
+
   if assessments.all(each => each.distance > limit) { return :unfamiliar }
 
   cheapest = assessments.min_by(each => each.expected_cost) else panic("some class is in range")

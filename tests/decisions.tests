@@ -1,4 +1,5 @@
 import discriminant { Cost, Example, Options, Selection, fit }
+import math
 import random
 import ./helpers { are_near, cloud, on_a_line }
 
@@ -26,6 +27,42 @@ test "a tie goes to the label that the examples showed first" {
     Cost { actual: "deadly", decided: "edible", amount: 0.0 },
   ]
   expect fit(mushrooms(), Options { costs }).classify([20.0]).decision == :label("edible")
+}
+
+type Amount = Int where 0 <= it <= 5
+
+const amounts = [0.0, 5e-324, 1e-9, 1.0, 1e200, F64.max_value()]
+
+test "however extreme the costs and priors, a label that's always dearer is never given" (
+  cheaper: [Amount; 3],
+  other: [Amount; 3],
+  weights: [Amount; 3],
+  specimen: F64,
+) {
+  labels: List<Text> = ["bitter", "edible", "deadly"]
+  var costs = List<Cost<Text>>()
+  for at, actual in labels {
+    amount = min(amounts[cheaper[at]], 1e300)
+    costs.push(Cost { actual, decided: "bitter", amount: 2.0 * amount + 1e-9 })
+    costs.push(Cost { actual, decided: "edible", amount: amounts[other[at]] })
+    costs.push(Cost { actual, decided: "deadly", amount })
+  }
+
+  model = fit(on_a_line("bitter", [14.0, 15.0, 16.0]) + mushrooms(), Options {
+    costs,
+    priors: :weights(Map.of([0, 1, 2], at => (labels[at], max(amounts[weights[at]], 5e-324)))),
+    limit: :unlimited,
+  })
+
+  expect model.classify([15.0]).decision != :label("bitter")
+  if not specimen.is_finite() {
+    expect model.classify([specimen]) fails :not_finite(0)
+    return
+  }
+
+  verdict = model.classify([specimen])
+  expect verdict.decision != :label("bitter")
+  expect math.sum_of(verdict.assessments, each => each.probability).is_near(1.0, 1e-12)
 }
 
 test "halfway between two classes, the probabilities are the priors" {
