@@ -31,6 +31,14 @@ pub fn cross_validate<Label: Key + Copy + Owned>(
     }
   }
 
+  // By default, that's all the examples but the one that's judged.
+  claim if succeeds and holdout is :one_at_a_time {
+    every at, example in examples {
+      model = estimate(examples.without(at), options)
+      result.judgments[at].decision == model.verdict(example.measurements).decision
+    }
+  }
+
   check_input(examples, options)
   folds = assign_folds(examples, holdout)
   fold_count = 1 + (folds.max() else panic("there are examples"))
@@ -50,7 +58,29 @@ pub fn cross_validate<Label: Key + Copy + Owned>(
     judgments.push(Judgment { actual: example.label, decision })
   }
 
+  prove every at in 0..examples.size {
+    if holdout is :one_at_a_time {
+      identical(outside(examples, folds, folds[at]), examples.without(at))
+    }
+  } by {
+    only_one_is_left_out(examples, at, examples.size)
+  }
+
   Confusion.new(judgments)
+}
+
+// When each example is a fold of its own, the examples outside a fold are all the others.
+proof fn only_one_is_left_out<Item: Exact>(examples: [Item], at: Int, count: Int) {
+  require 0 <= at < examples.size and 0 <= count <= examples.size
+
+  spec folds = range_list(0, examples.size)
+
+  claim identical(
+    range_list(0, count).filter(each => folds[each] != at).map(each => examples[each]),
+    if count <= at { examples[..count] } else { examples[..count].without(at) },
+  )
+
+  if count > 0 { only_one_is_left_out(examples, at, count - 1) }
 }
 
 // Returns the number of each example's fold.

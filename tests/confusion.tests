@@ -39,6 +39,27 @@ test "each example is judged as a fit of all the others would judge it" {
   }
 }
 
+test "with folds, each example is judged as a fit of the other folds would judge it" {
+  var rng = random.new(each(0..4))
+  count = each(2, 3, 5)
+
+  // These are in order of class, so dealing them class by class is dealing them in turn.
+  examples = cloud(edit rng, "a", 13, [0.0; 3], [1.0; 3])
+    + cloud(edit rng, "b", 9, [1.5, 1.0, 0.0], [2.0, 1.0, 1.0])
+    + cloud(edit rng, "c", 4, [0.0, 2.0, 0.0], [1.0; 3])
+  options = Options<Text> { priors: :equal, limit: :coverage(0.9) }
+  confusion = cross_validate(examples, options, :folds(count))
+  for at, example in examples {
+    var others = List<Example<Text>>()
+    for position, other in examples {
+      if position % count != at % count { others.push(other) }
+    }
+
+    verdict = fit(others, options).classify(example.measurements)
+    expect confusion.judgments[at].decision == verdict.decision
+  }
+}
+
 test "pure noise is sorted no better than by chance" {
   var right = 0.0
   for seed in 0..10 {
