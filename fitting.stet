@@ -34,6 +34,8 @@ pub fn fit<Label: Key + Copy + Owned>(
   examples: [Example<Label>],
   options: Options<Label> = Options {},
 ) -> Model<Label> fails FitError {
+  claim succeeds == can_be_fitted(examples, options)
+
   // `cross_validate` is proved to use this same estimate.
   claim if succeeds { identical(result, estimate(examples, options)) }
 
@@ -53,8 +55,24 @@ pub fn fit<Label: Key + Copy + Owned>(
   estimate(examples, options)
 }
 
+spec fn can_be_fitted<Label: Key + Copy + Owned>(
+  examples: [Example<Label>],
+  options: Options<Label>,
+) -> Bool {
+  has_classmates(examples) and options.match_labels_of(examples) and every example in examples {
+    example.measurements.size == examples[0].measurements.size
+      and every value in example.measurements { value.is_finite() }
+  }
+}
+
+spec fn has_classmates<Label: Key + Copy + Owned>(examples: [Example<Label>]) -> Bool {
+  not examples.all_distinct(example => example.label)
+}
+
 fn check_input<Label: Key + Copy + Owned>(examples: [Example<Label>], options: Options<Label>)
     fails FitError {
+  claim succeeds == can_be_fitted(examples, options)
+
   if not shows_a_spread(examples) { fail :too_few_examples }
   for at, example in examples {
     if example.measurements.size != examples[0].measurements.size { fail :wrong_count(at) }
@@ -68,7 +86,9 @@ fn check_input<Label: Key + Copy + Owned>(examples: [Example<Label>], options: O
 
 // Says whether any class has two examples.
 fn shows_a_spread<Label: Key + Copy + Owned>(examples: [Example<Label>]) -> Bool {
-  members_by_label(examples).size < examples.size
+  claim result == has_classmates(examples)
+
+  Set.of(examples.map(example => example.label)).size < examples.size
 }
 
 // The options may name labels that the examples lack, as they do when a whole class is left out.

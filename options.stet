@@ -53,13 +53,34 @@ fn Limit.as_distance(self, dimensions: Size) -> F64 {
   }
 }
 
+// The costs name only the examples' labels, and any weights name exactly those.
+spec fn Options.match_labels_of(self, examples: [Example<Label>]) -> Bool {
+  labels = examples.map(example => example.label)
+  @prices_each_pair_once()
+    and (every cost in @costs { labels.has(cost.actual) and labels.has(cost.decided) })
+    and if @priors is :weights(weights) {
+      (every label in labels { weights.has(label) })
+        and every label, _ in weights { labels.has(label) }
+    } else {
+      true
+    }
+}
+
 // A label that no example has is probably misspelled, and ignoring it would change the decisions.
 fn Options.check_labels(self, examples: [Example<Label>]) fails FitError {
-  claim if succeeds { @prices_each_pair_once() }
+  claim succeeds == @match_labels_of(examples)
 
   labels = Set.of(examples.map(example => example.label))
   var priced = Set<(Label, Label)>()
   for at, cost in @costs {
+    invariant every pair in priced {
+      any earlier in 0..at {
+        @costs[earlier].actual == pair.0 and @costs[earlier].decided == pair.1
+      }
+    }
+
+    invariant every earlier in @costs[..at] { priced.has((earlier.actual, earlier.decided)) }
+
     if not labels.has(cost.actual) or not labels.has(cost.decided) { fail :unknown_label(at) }
     if priced.has((cost.actual, cost.decided)) { fail :repeated_cost(at) }
     priced.add((cost.actual, cost.decided))

@@ -16,6 +16,7 @@ pub fn cross_validate<Label: Key + Copy + Owned>(
   options: Options<Label> = Options {},
   holdout: Holdout = :one_at_a_time,
 ) -> Confusion<Label> fails FitError {
+  claim (succeeds or fails :too_few_to_leave_out) == can_be_fitted(examples, options)
   claim if succeeds { result.counts.sum(row => row.sum()) == examples.size }
   claim if succeeds {
     result.judgments.size == examples.size

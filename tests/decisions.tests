@@ -1,4 +1,4 @@
-import discriminant { Cost, Example, Options, Selection, fit }
+import discriminant { Cost, Example, Options, Selection, cross_validate, fit }
 import math
 import random
 import ./helpers { are_near, cloud, on_a_line }
@@ -85,10 +85,12 @@ test "costs and priors that don't match the labels are refused" {
   misspelled = each(Cost { ..good, actual: "dedly" }, Cost { ..good, decided: "edibel" })
   expect fit(mushrooms(), Options { costs: [good, misspelled] }) fails :unknown_label(1)
   expect fit(mushrooms(), Options { costs: [good, good] }) fails :repeated_cost(1)
+  expect cross_validate(mushrooms(), Options { costs: [misspelled] }) fails :unknown_label(0)
 
   labels: List<Text> = each(["edible"], ["edible", "deadly", "bitter"])
   options = Options<Text> { priors: :weights(Map.of(labels, label => (label, 1.0))) }
   expect fit(mushrooms(), options) fails :mismatched_priors
+  expect cross_validate(mushrooms(), options) fails :mismatched_priors
 }
 
 test "a specimen is unfamiliar only when it's beyond the limit from every class" {

@@ -1,4 +1,4 @@
-import discriminant { Example, fit }
+import discriminant { Example, FitError, SpecimenError, fit }
 import ../demo/iris
 import ./helpers { are_near, on_a_line }
 
@@ -36,13 +36,20 @@ test "examples that can't be used are refused" {
   expect fit(good[..0]) fails :too_few_examples
   expect fit(good[..1] + on_a_line("b", [5.0])) fails :too_few_examples
   expect fit(good + [Example<Text> { label: "b", measurements: [] }]) fails :wrong_count(2)
+  expect fit(good + [Example<Text> { label: "b", measurements: [1.0, 2.0] }]) fails :wrong_count(2)
   expect fit(good + on_a_line("b", [each(F64.nan(), F64.infinity())])) fails :not_finite(2, 0)
 }
 
 test "specimens that can't be used are refused" {
   model = fit(iris.examples())
   expect model.classify([5.0, 3.0]) fails :wrong_count(4, 2)
+  expect model.classify([5.0; 5]) fails :wrong_count(4, 5)
   expect model.classify([5.0, 3.0, F64.nan(), 1.0]) fails :not_finite(2)
+}
+
+test "a refusal says which number is at fault" {
+  expect "{FitError.not_finite(7, 2)}" == "measurement 2 of example 7 isn't finite"
+  expect "{SpecimenError.wrong_count(4, 2)}" == "the specimen needs 4 measurements, and has 2"
 }
 
 test "a measurement that never varies is dropped" {
