@@ -1,4 +1,4 @@
-import discriminant { Example, Options, fit, linear }
+import discriminant { Blend, Cost, Example, Options, fit, linear }
 import random
 import ./helpers { cloud, on_a_line }
 
@@ -19,6 +19,17 @@ test "useful measurements are kept, and at least 95% of useless ones are dropped
   }
 
   expect useless <= 50 * 6 / 20
+}
+
+test "costs and priors have no part in choosing the measurements or the blend" (seed: u32) {
+  examples = two_of_eight(seed)
+  plain = fit(examples)
+  skewed = fit(examples, Options<Text> {
+    costs: [Cost { actual: "b", decided: "a", amount: 1e3 }],
+    priors: :weights(Map.of_pairs([("a", 1.0), ("b", 1e-6), ("c", 5.0)])),
+  })
+
+  expect skewed.kept() == plain.kept() and skewed.blend == plain.blend
 }
 
 test "selection can be turned off" {
@@ -71,6 +82,18 @@ test "a measurement that repeats an earlier one in other units is dropped" {
   expect kept.has(1) and not kept.has(8)
 }
 
+test "a near repeat is kept if its difference tells the classes apart, and isn't mere rounding" {
+  (difference, kept) = each((1e-3, 2), (3e-6, 1))
+  var rng = random.new(1)
+  var examples = cloud(edit rng, "a", 40, [0.0], [1.0]) + cloud(edit rng, "b", 40, [2.0], [1.0])
+  for edit example in examples {
+    shift = if example.label == "a" { 0.0 } else { difference }
+    example.measurements.push(example.measurements[0] + shift)
+  }
+
+  expect fit(examples).kept().size == kept
+}
+
 test "a measurement that differs only in spread is kept, unless the fit has to be linear" {
   examples = on_a_line("tight", List.filled_by(21, at => F64(at - 10) / 10.0))
     + on_a_line("wide", List.filled_by(21, at => F64(at - 10)))
@@ -79,7 +102,8 @@ test "a measurement that differs only in spread is kept, unless the fit has to b
   expect model.classify([-6.0]).decision == :label("wide")
 
   // With nothing kept, only the priors are left.
-  blind = fit(examples, Options<Text> { blends: [linear] })
+  blend = each(linear, Blend { sharing: :borrow(0.0), shrinkage: 1.0 })
+  blind = fit(examples, Options<Text> { blends: [blend] })
   expect blind.kept().is_empty()
   expect blind.classify([1e9]).probability("wide").is_near(0.5, 1e-12)
   expect blind.classify([1e9]).decision == :label("tight")
