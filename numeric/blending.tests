@@ -67,3 +67,37 @@ test "the shortcut scores a blend as refitting without each point does" (seed: u
   separate = left_out_score(Blend { sharing: :borrow(borrowed), shrinkage }, sample)
   expect (separate / score_by_refitting(borrowed, shrinkage, sample)).is_near(1.0, 1e-8)
 }
+
+test "the chosen blend is the one that refitting scores highest" (seed: u32) {
+  var rng = random.new(seed)
+  sample = Sample.new([2, 5, 9].map(size => {
+    width = 0.5 + 2.0 * rng.float()
+    Group.new(List.filled_by(size, _ => List.filled_by(2, _ => width * rng.normal())))
+  }))
+
+  amounts = [(16.0, 0.5), (16.0, 0.0), (1.0, 0.5), (1.0, 0.0), (0.0, 1.0)]
+  blends = amounts.map(((count, shrinkage)) => Blend { sharing: :borrow(count), shrinkage })
+  best = amounts.find_max_by(((count, shrinkage)) => score_by_refitting(count, shrinkage, sample))
+  expect blends.find(choose(blends, sample)) == best
+}
+
+test "a blend isn't chosen if one example gives a class all of its spread" {
+  // At the larger sizes, rounding hides the floor, and the rest of the class has no spread at all.
+  size = each(1.0, 1e3, 3e3, 1e5, 7e5)
+  sample = Sample.new([
+    Group.new([0.0, 0.0, 0.0, 0.0, size].map(value => List.filled(1, value))),
+    Group.new([-size, 0.0, size, 0.0].map(value => List.filled(1, value))),
+  ])
+
+  expect choose([Blend { sharing: :borrow(0.0) }, Blend { sharing: :pooled }], sample).sharing
+    == :pooled
+}
+
+test "a difference that's within rounding leaves the earlier blend chosen" {
+  pair = [
+    Blend { sharing: :pooled, shrinkage: 0.5 },
+    Blend { sharing: :pooled, shrinkage: 0.5 + 1e-12 },
+  ]
+  expect choose(pair, uneven_groups()) == pair[0]
+  expect choose(pair.reversed(), uneven_groups()) == pair[1]
+}

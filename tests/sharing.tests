@@ -1,4 +1,4 @@
-import discriminant { Blend, Options, fit, linear, quadratic }
+import discriminant { Blend, Options, default_blends, fit, linear, quadratic }
 import random
 import ../demo/iris { Species }
 import ./helpers { cloud, on_a_line }
@@ -55,4 +55,8 @@ test "spreads are shrunk when there are more measurements than examples" {
 test "the simplest blend is chosen when no example can be left out" {
   model = fit(on_a_line("a", [1.0, 2.0]) + on_a_line("b", [9.0]))
   expect model.blend == Blend { sharing: :pooled, shrinkage: 1.0 }
+}
+
+test "the default blends reach from linear to quadratic" {
+  expect default_blends.size == 48 and default_blends.has(linear) and default_blends.has(quadratic)
 }
