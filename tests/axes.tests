@@ -27,6 +27,23 @@ test "centers that lie on a line have one axis" {
   expect fit(examples, Options<Int> { selection: :keep_all }).projection().axes.size == 1
 }
 
+test "faint axes are found beside a strong one, and two are returned by default" {
+  var examples = List<Example<Int>>()
+  for label, center in [[0.0, 0.0, 0.0], [1e3, 0.0, 0.0], [0.0, 1.0, 0.0], [0.0, 0.0, 1e-2]] {
+    for at in 0..3 {
+      for offset in [-1.0, 1.0] {
+        var measurements = copy center[..]
+        measurements[at] += offset
+        examples.push(Example { label, measurements })
+      }
+    }
+  }
+
+  model = fit(examples, Options<Int> { selection: :keep_all })
+  expect [0, 1, 3, 9].map(count => model.projection(count).axes.size) == [0, 1, 3, 3]
+  expect model.projection().axes.size == 2
+}
+
 test "rounding errors beside a very strong axis don't make another" {
   examples: List<Example<Int>> = [
     Example { label: 0, measurements: [1.0, 0.0, 0.0] },

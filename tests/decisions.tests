@@ -1,4 +1,4 @@
-import discriminant { Cost, Example, Options, Selection, cross_validate, fit }
+import discriminant { Cost, Example, Options, Selection, cross_validate, fit, quadratic }
 import math
 import random
 import ./helpers { are_near, cloud, on_a_line }
@@ -120,6 +120,7 @@ test "the default limit holds 99.9% of a normal class" {
 
   unlimited = fit(mushrooms(), Options<Text> { limit: :unlimited })
   expect unlimited.classify([1e6]).decision == :label("deadly")
+  expect unlimited.classify([1e150]).decision is :label(_)
 }
 
 // Only the first three of six measurements tell the classes apart.
@@ -144,4 +145,13 @@ test "a specimen whose distances are huge or overflow is unfamiliar, and still h
   verdict = fit(mushrooms()).classify([each(1e10, 1e100, 1e200, -1.7e308)])
   expect verdict.decision == :unfamiliar
   expect (verdict.probability("edible") + verdict.probability("deadly")).is_near(1.0, 1e-12)
+}
+
+test "the priors stand in for the probabilities only if every distance overflows" {
+  examples = on_a_line("flat", [0.0; 9]) + on_a_line("wide", [-1.0, 0.0, 1.0])
+  model = fit(examples, Options<Text> { blends: [quadratic] })
+  verdict = model.classify([1e150])
+  expect verdict.assessments.map(each => each.distance.is_finite()) == [false, true]
+  expect verdict.probability("wide") == 1.0
+  expect model.classify([1e200]).probability("wide").is_near(0.25, 1e-12)
 }

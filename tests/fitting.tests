@@ -1,4 +1,4 @@
-import discriminant { Example, FitError, SpecimenError, fit }
+import discriminant { Example, FitError, Options, SpecimenError, fit, quadratic }
 import ../demo/iris
 import ./helpers { are_near, on_a_line }
 
@@ -56,4 +56,22 @@ test "a measurement that never varies is dropped" {
   var examples = iris.examples()
   for edit example in examples { example.measurements.insert(1, 0.1) }
   expect fit(examples).kept() == [0, 2, 3, 4]
+}
+
+test "a flat class has a millionth of the overall spread, or more beside a far wider class" {
+  // Class 0 is ten times as wide as all the examples in the first measurement, but not the second.
+  var examples = List<Example<Int>>()
+  for offset in [-1.0, 0.0, 1.0, -1.0, 1.0] {
+    examples.push(Example { label: 0, measurements: [offset, offset] })
+  }
+
+  for _ in 0..395 {
+    examples.push(Example { label: 1, measurements: [0.0, 10.0] })
+  }
+
+  model = fit(examples, Options<Int> { blends: [quadratic], selection: :keep_all })
+  overall = ((4.0 + 100.0 * 5.0 * 395.0 / 400.0) / 400.0).sqrt()
+  expect are_near(model.classes[0].standard_deviations, [1.0, 1.0], 1e-9)
+  expect are_near(model.classes[1].standard_deviations, [0.25e-6, overall * 1e-6], 1e-12)
+  expect are_near(model.classes[1].center, [0.0, 10.0], 1e-9)
 }
