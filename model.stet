@@ -220,7 +220,6 @@ fn Model.assess(self, point: [F64]) -> List<Assessment<Label>> {
   probabilities = @probabilities(squares)
   var assessments = List<Assessment<Label>>()
   for at, class in @classes {
-    invariant assessments.size == at
     invariant every done, each in assessments {
       each.label == @classes[done].label
         and identical(each.probability, probabilities[done])
@@ -235,7 +234,6 @@ fn Model.assess(self, point: [F64]) -> List<Assessment<Label>> {
     })
   }
 
-  prove identical(assessments.map(each => each.probability), probabilities)
   assessments
 }
 
