@@ -28,6 +28,9 @@
 - A specimen exactly at the distance limit is familiar.
 - A familiar specimen gets the cheapest label, even if that class is one that it's far from.
 - An unfamiliar specimen still has probabilities. If all its distances overflow, they're the priors.
+- A distance above about 1e154 overflows, and is then beyond any limit. From about 1e15 times the
+  gap between two centers, rounding hides which is nearer, so a specimen that's only familiar because
+  the limit is that large can get the wrong label.
 - A coverage limit takes the estimated spreads as exact, so with few examples more specimens are
   unfamiliar than it suggests. The confusion table shows how many.
 - Costs and priors have no part in choosing the measurements or the blend.

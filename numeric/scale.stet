@@ -1,5 +1,6 @@
 // Converts one measurement to standard units, in which the examples have a mean of 0 and a variance
 // of 1. All the statistics are done in those, so the user's choice of units can't affect them.
+// The unit is made larger only where one class is far wider than all the examples together.
 
 import math
 
