@@ -143,3 +143,11 @@ test "a lone class keeps its measurements, and can tell a stranger" {
   expect model.classify([2.5]).decision == :label("only")
   expect model.classify([9.0]).decision == :unfamiliar
 }
+
+test "the measurement that separates many classes is kept when most have a single example" {
+  var examples = on_a_line("0", [1.0]) + on_a_line("1", [9.0])
+  for class in 0..20 { examples += on_a_line("{class}", [10.0 * F64(class)]) }
+  model = fit(examples)
+  expect model.kept() == [0]
+  expect model.classify([120.5]).decision == :label("12")
+}
