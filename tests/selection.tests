@@ -1,4 +1,5 @@
 import discriminant { Blend, Cost, Example, Options, fit, linear }
+import math
 import random
 import ./helpers { cloud, on_a_line }
 
@@ -150,4 +151,35 @@ test "the measurement that separates many classes is kept when most have a singl
   model = fit(examples)
   expect model.kept() == [0]
   expect model.classify([120.5]).decision == :label("12")
+}
+
+// The variance between the classes' centers over that within them, which chance puts near 1.
+fn variance_ratio(classes: [List<F64>]) -> F64 {
+  values = classes.flat_map(class => class)
+  within = math.sum_of(classes, class => squares_about_mean(class))
+  between = squares_about_mean(values) - within
+  (between / F64(classes.size - 1)) / (within / F64(values.size - classes.size))
+}
+
+fn squares_about_mean(values: [F64]) -> F64 {
+  mean = math.sum(values) / F64(values.size)
+  math.sum_of(values, value => (value - mean).powi(2))
+}
+
+test "for any number and size of classes, a clear difference is kept and a chance one isn't" (
+  seed: u32,
+) {
+  var rng = random.new(seed)
+  (singles, gap) = (rng.float(), 4.0 * rng.float())
+  classes = List.filled_by(rng.between(2, 60), class => {
+    size = if class > 0 and rng.chance(singles) { 1 } else { rng.between(2, 6) }
+    center = gap * rng.normal()
+    List.filled_by(size, _ => center + rng.normal())
+  })
+
+  var examples = List<Example<Text>>()
+  for class, values in classes { examples += on_a_line("{class}", values) }
+  kept = fit(examples, Options<Text> { blends: [linear] }).kept()
+  if variance_ratio(classes) > 4.0 { expect kept == [0] }
+  if variance_ratio(classes) < 1.5 { expect kept.is_empty() }
 }
