@@ -147,9 +147,13 @@ fn Criterion.price(self, count: Int) -> F64 {
   luck = F64(@sample.dimensions()).ln()
   var total = 0.0
   for earlier in 0..count {
-    parameters = (@sample.groups.size - 1) + (@spread_count - 1) * (earlier + 1)
-    total += 2.0 * (F64(parameters) + luck) * F64(@sample.size) / F64(@sample.freedom() - earlier)
+    rate = 2.0 / F64(@sample.freedom() - earlier)
+    spread_parameters = F64((@spread_count - 1) * (earlier + 1))
+
+    // The evidence from centers is a logarithm, so their price has to be one too. Otherwise no
+    // measurement could pay for many small classes. This is the evidence at an F ratio of 2.
+    total += (rate * F64(@sample.groups.size - 1)).log1p() + rate * (spread_parameters + luck)
   }
 
-  total
+  total * F64(@sample.size)
 }

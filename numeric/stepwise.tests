@@ -53,10 +53,10 @@ test "a measurement's price counts its parameters, luck and the freedom that's l
   // There are 24 examples of 5 measurements in 4 classes, of which 3 have a spread.
   sample = graded_sample(1)
   luck = (5.0).ln()
-  of_centers = 48.0 * ((3.0 + luck) / 20.0 + (3.0 + luck) / 19.0)
+  of_centers = 24.0 * (26.0 / 20.0 * 25.0 / 19.0).ln() + 48.0 * (luck / 20.0 + luck / 19.0)
   expect Criterion.of_centers(sample).price(2).is_near(of_centers, 1e-9)
 
-  with_spreads = 48.0 * ((5.0 + luck) / 20.0 + (7.0 + luck) / 19.0)
+  with_spreads = of_centers + 48.0 * (2.0 / 20.0 + 4.0 / 19.0)
   expect Criterion.of_centers_and_spreads(sample).price(2).is_near(with_spreads, 1e-9)
   expect Criterion.of_centers(sample).price(21) == F64.infinity()
 }
