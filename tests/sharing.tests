@@ -60,3 +60,12 @@ test "the simplest blend is chosen when no example can be left out" {
 test "the default blends reach from linear to quadratic" {
   expect default_blends.size == 48 and default_blends.has(linear) and default_blends.has(quadratic)
 }
+
+test "a count that's 0 in all of one class doesn't hand that class the other's specimens" {
+  // The lengths alone sort 93% correctly. One long example in five also has a spot.
+  var rng = random.new(1)
+  var examples = cloud(edit rng, "short", 40, [0.0, 0.0], [1.0, 0.0])
+    + cloud(edit rng, "long", 32, [3.0, 0.0], [1.0, 0.0])
+    + cloud(edit rng, "long", 8, [3.0, 1.0], [1.0, 0.0])
+  expect fit(examples).classify([3.0, 0.0]).decision == :label("long")
+}
