@@ -1,4 +1,4 @@
-import discriminant { Blend, Options, default_blends, fit, linear, quadratic }
+import discriminant { Blend, Example, Model, Options, default_blends, fit, linear, quadratic }
 import random
 import ../demo/iris { Species }
 import ./helpers { cloud, on_a_line }
@@ -68,4 +68,30 @@ test "a count that's 0 in all of one class doesn't hand that class the other's s
     + cloud(edit rng, "long", 32, [3.0, 0.0], [1.0, 0.0])
     + cloud(edit rng, "long", 8, [3.0, 1.0], [1.0, 0.0])
   expect fit(examples).classify([3.0, 0.0]).decision == :label("long")
+}
+
+// A length that sorts most specimens, and two counts that are often 0.
+fn with_counts(edit rng: random.Rng, rates: [List<F64>], size: Size) -> List<Example<Int>> {
+  List.filled_by(size * rates.size, at => {
+    label = at % rates.size
+    counts = rates[label].map(rate => if rng.chance(rate) { F64(rng.between(1, 3)) } else { 0.0 })
+    Example { label, measurements: counts + [3.0 * F64(label) + rng.normal()] }
+  })
+}
+
+fn accuracy(model: Model<Int>, specimens: [Example<Int>]) -> F64 {
+  right = specimens.count(each => model.classify(each.measurements).decision == :label(each.label))
+  F64(right) / F64(specimens.size)
+}
+
+test "the default fit never sorts new specimens far worse than a linear one" (seed: u32) {
+  var rng = random.new(seed)
+  rates = List.filled_by(rng.between(2, 4), _ => {
+    List.filled_by(2, _ => if rng.chance(0.4) { 0.0 } else { rng.float() / 2.0 })
+  })
+
+  (examples, specimens) = (with_counts(edit rng, rates, 150), with_counts(edit rng, rates, 300))
+  options = Options<Int> { limit: :unlimited }
+  of_linear = accuracy(fit(examples, Options { ..options, blends: [linear] }), specimens)
+  expect accuracy(fit(examples, options), specimens) > of_linear - 0.15
 }
