@@ -67,8 +67,22 @@ fn Weights.covariance(self, group: Group, sample: Sample) -> Symmetric {
   })
 }
 
-// Returns the candidate that best predicts left-out examples. A tie goes to the earlier one.
+// Returns the candidate that best predicts left-out examples, unless the best of the pooled ones
+// sorts the examples clearly better. Likelihood rewards a class for being flat in a measurement, as
+// with a count that's nearly always 0, though the class then takes any specimen with that value.
 pub fn choose(candidates: [Blend], sample: Sample) -> Blend {
+  require not candidates.is_empty()
+
+  best = likeliest(candidates, sample)
+  pooled = candidates.filter(blend => blend.sharing is :pooled)
+  if best.sharing is :pooled or pooled.is_empty() { return best }
+
+  rival = likeliest(pooled, sample)
+  if sorts_clearly_better(rival, best, sample) { rival } else { best }
+}
+
+// A tie goes to the earlier candidate.
+fn likeliest(candidates: [Blend], sample: Sample) -> Blend {
   require not candidates.is_empty()
 
   // With one degree of freedom, leaving an example out would leave no spread to test.
@@ -76,6 +90,40 @@ pub fn choose(candidates: [Blend], sample: Sample) -> Blend {
 
   scores = candidates.map(blend => left_out_score(blend, sample))
   candidates[ties.first_best(scores, sample.size)]
+}
+
+// This is McNemar's test, at two standard errors. No example is left out for it, which flatters the
+// blend that shares less.
+fn sorts_clearly_better(blend: Blend, other: Blend, sample: Sample) -> Bool {
+  (right, other_right) = (sorted_rightly(blend, sample), sorted_rightly(other, sample))
+  var wins = 0, losses = 0
+  for at, is_right in right {
+    if is_right and not other_right[at] { wins += 1 }
+    if other_right[at] and not is_right { losses += 1 }
+  }
+
+  F64(wins - losses) > 2.0 * F64(wins + losses).sqrt()
+}
+
+// Says of each example whether its own class is its likeliest, with the classes' sizes as priors.
+fn sorted_rightly(blend: Blend, sample: Sample) -> List<Bool> {
+  factors = sample.groups.map(group => Cholesky.of(covariance(blend, group, sample)))
+  peaks = List.filled_by(factors.size, at => {
+    F64(sample.groups[at].points.size).ln() - factors[at].log_determinant() / 2.0
+  })
+
+  var answers = List<Bool>()
+  for class, group in sample.groups {
+    for point in group.points {
+      scores = List.filled_by(factors.size, at => {
+        peaks[at] - factors[at].squared_distance(point, sample.groups[at].center) / 2.0
+      })
+
+      answers.push(ties.first_best(scores, 1) == class)
+    }
+  }
+
+  answers
 }
 
 // Adds up the log density of each example in its class, when the class's center and covariances are

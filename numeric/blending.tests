@@ -101,3 +101,15 @@ test "a difference that's within rounding leaves the earlier blend chosen" {
   expect choose(pair, uneven_groups()) == pair[0]
   expect choose(pair.reversed(), uneven_groups()) == pair[1]
 }
+
+test "a pooled blend only replaces a likelier one that sorts clearly worse" {
+  // The flat group takes the other's zeros. A pooled blend gives them back, by the second variable.
+  (zeros, sharing) = each((4, Sharing.borrow(0.0)), (5, Sharing.pooled))
+  sample = Sample.new([
+    Group.new(List.filled_by(20, at => [0.0, F64(at % 3)])),
+    Group.new(List.filled_by(20, at => [if at < zeros { 0.0 } else { F64(at) }, F64(3 + at % 3)])),
+  ])
+
+  expect choose([Blend { sharing: :pooled }, Blend { sharing: :borrow(0.0) }], sample).sharing
+    == sharing
+}
