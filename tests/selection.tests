@@ -183,3 +183,11 @@ test "for any number and size of classes, a clear difference is kept and a chanc
   if variance_ratio(classes) > 4.0 { expect kept == [0] }
   if variance_ratio(classes) < 1.5 { expect kept.is_empty() }
 }
+
+test "a useless measurement isn't kept for one odd value" {
+  var rng = random.new(1)
+  var examples = cloud(edit rng, "a", 40, [0.0], [1.0]) + cloud(edit rng, "b", 40, [3.0], [1.0])
+  for at, edit example in examples { example.measurements.push(F64(at % 40)) }
+  examples[7].measurements[1] = 150.0
+  expect fit(examples).kept() == [0]
+}
