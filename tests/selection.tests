@@ -191,3 +191,35 @@ test "a useless measurement isn't kept for one odd value" {
   examples[7].measurements[1] = 150.0
   expect fit(examples).kept() == [0]
 }
+
+type Shape = skewed | long_tailed | yes_or_no | rarely_yes
+
+fn Shape.draw(self, edit rng: random.Rng) -> F64 {
+  match self {
+    :skewed => -(1.0 - rng.float()).ln()
+    :long_tailed => rng.normal().exp()
+    :yes_or_no => if rng.chance(0.1) { 1.0 } else { 0.0 }
+    :rarely_yes => if rng.chance(0.02) { 1.0 } else { 0.0 }
+  }
+}
+
+test "noise of any shape is dropped nine times in ten, and a real difference in spread is kept" {
+  shape = each(Shape.all)
+  var useless = 0, useful = 0
+  for seed in 0..40 {
+    var rng = random.new(seed)
+    var examples = cloud(edit rng, "a", 400, [0.0], [1.0]) + cloud(edit rng, "b", 400, [3.0], [1.0])
+    for edit example in examples {
+      width = if example.label == "a" { 1.0 } else { 4.0 }
+      example.measurements.push(width * (shape.draw(edit rng) - shape.draw(edit rng)))
+      for _ in 0..5 { example.measurements.push(shape.draw(edit rng)) }
+    }
+
+    kept = fit(examples).kept()
+    useful += kept.count(position => position < 2)
+    useless += kept.count(position => position >= 2)
+  }
+
+  expect useless <= 40 * 5 / 10
+  expect useful == 40 * 2
+}
