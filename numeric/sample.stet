@@ -77,3 +77,20 @@ pub fn Sample.widest_deviation(self, variable: Int) -> F64 {
 
   widest.sqrt()
 }
+
+// Returns a variable's kurtosis within the groups that it varies in, each measured by its own
+// spread. That's about 3 for normal groups, and more for skewed or long-tailed ones.
+pub fn Sample.kurtosis(self, variable: Int) -> F64 {
+  var fourth_powers = 0.0, count = 0
+  for group in @groups {
+    variance = group.scatter.at(variable, variable) / F64(group.points.size)
+    if variance <= matrix.variance_floor { continue }
+
+    center = group.center[variable]
+    count += group.points.size
+    fourth_powers += math.sum_of(group.points, point => (point[variable] - center).powi(4))
+      / variance.powi(2)
+  }
+
+  if count == 0 { 0.0 } else { fourth_powers / F64(count) }
+}

@@ -8,3 +8,9 @@ test "groups have centers and scatters, which are pooled by their degrees of fre
   expect sample.pooled.at(1, 0) == 1.5 and sample.total.at(0, 0) == 25.0
   expect sample.widest_deviation(0) == 1.0 and sample.widest_deviation(1) == (3.0).sqrt()
 }
+
+test "kurtosis leaves out flat groups, and ignores how wide the others are" {
+  groups = [[-1.0, 0.0, 0.0, 1.0], [-9.0, 9.0, -9.0, 9.0], [0.1; 4]]
+  sample = Sample.new(groups.map(values => Group.new(values.map(value => List.filled(1, value)))))
+  expect sample.kurtosis(0) == 1.5
+}

@@ -21,16 +21,20 @@ const borrowed_examples = 4.0
 pub fn select(sample: Sample, spreads_may_differ: Bool) -> List<Int> {
   if sample.dimensions() == 0 { return [] }
 
-  var criteria: List<Criterion> = [Criterion.of_centers(sample)]
-  if spreads_may_differ { criteria.push(Criterion.of_centers_and_spreads(sample)) }
-
   // Starting from all the measurements finds those that only help together.
   var starts: List<List<Int>> = [[]]
   everything = without_repeats(sample.total)
   if everything.size <= sample.freedom() { starts.push(everything) }
 
-  peaks = criteria.flat_map(criterion => starts.map(start => criterion.climb(start)))
-  peaks[ties.first_best(peaks.map(peak => peak.score), sample.size)].kept
+  by_centers = Criterion.of_centers(sample).best_climb(starts)
+  if not spreads_may_differ { return by_centers.kept }
+
+  by_spreads = Criterion.of_centers_and_spreads(sample, by_centers.kept).best_climb(starts)
+  if ties.beats(by_spreads.score, by_centers.score, sample.size) {
+    by_spreads.kept
+  } else {
+    by_centers.kept
+  }
 }
 
 fn without_repeats(total: Symmetric) -> List<Int> {
@@ -60,7 +64,13 @@ fn determinant_ratio(covariance: Symmetric, factor: Cholesky, kept: [Int], varia
 type Term { weight: F64, covariance: Symmetric }
 
 // `spread_count` is how many different spreads the classes are supposed to have.
-type Criterion { sample: read Sample, terms: List<Term>, spread_count: Int }
+type Criterion {
+  sample: read Sample,
+  terms: List<Term>,
+  spread_count: Int,
+  // What each measurement costs beyond the usual price.
+  surcharges: List<F64>,
+}
 
 type Selection { kept: List<Int>, score: F64, evidence: F64, factors: List<Cholesky> }
 
@@ -71,14 +81,15 @@ fn Criterion.of_centers(sample: Sample) -> Criterion {
     Term { weight: -weight, covariance: sample.pooled },
   ]
 
-  Criterion { sample, terms, spread_count: 1 }
+  Criterion { sample, terms, spread_count: 1, surcharges: List.filled(sample.dimensions(), 0.0) }
 }
 
 // Where those two terms are in every criterion.
 const total_term = 0
 const pooled_term = 1
 
-fn Criterion.of_centers_and_spreads(sample: Sample) -> Criterion {
+// The measurements that are `vouched_for` tell the centers apart, so their tails don't matter.
+fn Criterion.of_centers_and_spreads(sample: Sample, vouched_for: [Int]) -> Criterion {
   var terms = Criterion.of_centers(sample).terms
   for group in sample.groups {
     if group.freedom() == 0 { continue }
@@ -91,7 +102,24 @@ fn Criterion.of_centers_and_spreads(sample: Sample) -> Criterion {
     terms.push(Term { weight: -weight, covariance })
   }
 
-  Criterion { sample, terms, spread_count: sample.groups.count(group => group.freedom() > 0) }
+  spread_count = sample.groups.count(group => group.freedom() > 0)
+  surcharges = List.filled_by(sample.dimensions(), variable => {
+    if vouched_for.has(variable) { 0.0 } else { tail_surcharge(sample, variable, spread_count) }
+  })
+
+  Criterion { sample, terms, spread_count, surcharges }
+}
+
+// Box's M supposes that classes are normal. Longer tails multiply the evidence that chance gives
+// for a difference in variance by (kurtosis - 1) / 2, so they multiply its price too.
+fn tail_surcharge(sample: Sample, variable: Int, spread_count: Int) -> F64 {
+  excess = max(sample.kurtosis(variable) - 3.0, 0.0) / 2.0
+  excess * 2.0 * (F64(spread_count - 1) + luck(sample))
+}
+
+fn Criterion.best_climb(self, starts: [List<Int>]) -> Selection {
+  peaks = starts.map(start => @climb(start))
+  peaks[ties.first_best(peaks.map(peak => peak.score), @sample.size)]
 }
 
 // Takes the best step until it doesn't help. The score always rises, so no selection comes up
@@ -119,7 +147,7 @@ fn Criterion.evaluate(self, kept: [Int]) -> Selection {
   evidence =
     math.sum_of_pairs(@terms, factors, (term, factor) => { term.weight * factor.log_determinant() })
 
-  Selection { kept, score: evidence - @price(kept.size), evidence, factors }
+  Selection { kept, score: evidence - @price(kept.size) - @surcharge(kept), evidence, factors }
 }
 
 // Returns the score after adding or dropping each measurement, without factoring anything again.
@@ -133,8 +161,8 @@ fn Criterion.scores_after_a_step(self, from: Selection) -> List<F64> {
       term.weight * determinant_ratio(term.covariance, factor, from.kept, variable).ln()
     })
 
-    count = from.kept.size + if from.kept.has(variable) { -1 } else { 1 }
-    from.evidence + change - @price(count)
+    kept = toggled(from.kept, variable)
+    from.evidence + change - @price(kept.size) - @surcharge(kept)
   })
 }
 
@@ -144,7 +172,6 @@ fn Criterion.scores_after_a_step(self, from: Selection) -> List<F64> {
 fn Criterion.price(self, count: Int) -> F64 {
   if count > @sample.freedom() { return F64.infinity() }
 
-  luck = F64(@sample.dimensions()).ln()
   var total = 0.0
   for earlier in 0..count {
     rate = 2.0 / F64(@sample.freedom() - earlier)
@@ -152,8 +179,13 @@ fn Criterion.price(self, count: Int) -> F64 {
 
     // The evidence from centers is a logarithm, so their price has to be one too. Otherwise no
     // measurement could pay for many small classes. This is the evidence at an F ratio of 2.
-    total += (rate * F64(@sample.groups.size - 1)).log1p() + rate * (spread_parameters + luck)
+    total += (rate * F64(@sample.groups.size - 1)).log1p()
+      + rate * (spread_parameters + luck(@sample))
   }
 
   total * F64(@sample.size)
 }
+
+fn Criterion.surcharge(self, kept: [Int]) -> F64 { math.sum_of(kept, at => @surcharges[at]) }
+
+fn luck(sample: Sample) -> F64 { F64(sample.dimensions()).ln() }

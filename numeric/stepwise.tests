@@ -19,7 +19,7 @@ test "a climb ends where no step helps, and the shortcut scores each step exactl
 ) {
   sample = graded_sample(seed)
   criterion = if with_spreads {
-    Criterion.of_centers_and_spreads(sample)
+    Criterion.of_centers_and_spreads(sample, [])
   } else {
     Criterion.of_centers(sample)
   }
@@ -46,7 +46,9 @@ test "the evidence from spreads is Box's M, with four examples borrowed" {
   (first, second) = ((2.0 + 4.0 * pooled) / 5.0, (32.0 + 4.0 * pooled) / 6.0)
   box = 11.0 * pooled.ln() - 5.0 * first.ln() - 6.0 * second.ln()
   wilks = 6.0 * (472.0 / 3.0 / 34.0).ln()
-  expect Criterion.of_centers_and_spreads(sample).evaluate([0]).evidence.is_near(wilks + box, 1e-9)
+  expect Criterion.of_centers_and_spreads(sample, [])
+    .evaluate([0]).evidence
+    .is_near(wilks + box, 1e-9)
 }
 
 test "a measurement's price counts its parameters, luck and the freedom that's left" {
@@ -57,6 +59,18 @@ test "a measurement's price counts its parameters, luck and the freedom that's l
   expect Criterion.of_centers(sample).price(2).is_near(of_centers, 1e-9)
 
   with_spreads = of_centers + 48.0 * (2.0 / 20.0 + 4.0 / 19.0)
-  expect Criterion.of_centers_and_spreads(sample).price(2).is_near(with_spreads, 1e-9)
+  expect Criterion.of_centers_and_spreads(sample, []).price(2).is_near(with_spreads, 1e-9)
   expect Criterion.of_centers(sample).price(21) == F64.infinity()
+}
+
+test "long tails raise a measurement's price, unless its centers differ" {
+  // The kurtosis is 7 in the first measurement, and 1 in the second.
+  group = Group.new(List.filled_by(14, at => {
+    [if at < 2 { F64(2 * at - 1) } else { 0.0 }, F64(at % 2)]
+  }))
+
+  sample = Sample.new([group, group])
+  surcharges = Criterion.of_centers_and_spreads(sample, []).surcharges
+  expect surcharges[0].is_near(4.0 * (1.0 + (2.0).ln()), 1e-9) and surcharges[1] == 0.0
+  expect Criterion.of_centers_and_spreads(sample, [0]).surcharges == [0.0, 0.0]
 }
