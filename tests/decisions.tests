@@ -155,3 +155,9 @@ test "the priors stand in for the probabilities only if every distance overflows
   expect verdict.probability("wide") == 1.0
   expect model.classify([1e200]).probability("wide").is_near(0.25, 1e-12)
 }
+
+test "a tie among many classes goes to the first" {
+  var examples = List<Example<Text>>()
+  for class in 0..each(2..40) { examples += on_a_line("{class}", [0.0, 1.0]) }
+  expect fit(examples).classify([0.5]).decision == :label("0")
+}
