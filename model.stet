@@ -180,7 +180,7 @@ pub proof fn expected_costs_are_the_given_ones(
     probabilities = verdict.assessments.map(each => each.probability)
     every decided in verdict.assessments {
       costs = verdict.assessments.map(actual => options.given_cost(actual.label, decided.label))
-      identical(decided.expected_cost, math.dot(costs, probabilities))
+      identical(decided.expected_cost, math.exact_dot(costs, probabilities))
     }
   }
 }
@@ -207,7 +207,7 @@ spec fn has_expected_costs<Label: Key + Copy + Owned>(
   probabilities = assessments.map(each => each.probability)
   costs.size == assessments.size and every at, each in assessments {
     costs[at].size == assessments.size
-      and identical(each.expected_cost, math.dot(costs[at], probabilities))
+      and identical(each.expected_cost, math.exact_dot(costs[at], probabilities))
   }
 }
 
@@ -237,7 +237,8 @@ fn Model.assess(self, point: [F64]) -> List<Assessment<Label>> {
   assessments
 }
 
-fn mean_cost(costs: [F64], probabilities: [F64]) -> F64 { math.dot(costs, probabilities) }
+// The sum is exact, so that the order of its terms can't settle a tie.
+fn mean_cost(costs: [F64], probabilities: [F64]) -> F64 { math.exact_dot(costs, probabilities) }
 
 // Applies Bayes' rule to the squared distances from the classes.
 fn Model.probabilities(self, squares: [F64]) -> List<F64> {
