@@ -161,3 +161,8 @@ test "a tie among many classes goes to the first" {
   for class in 0..each(2..40) { examples += on_a_line("{class}", [0.0, 1.0]) }
   expect fit(examples).classify([0.5]).decision == :label("0")
 }
+
+test "without a limit, a very distant specimen gets the label of the nearer class" {
+  expect fit(mushrooms(), Options<Text> { limit: :unlimited }).classify([1e18]).decision
+    == :label("deadly")
+}
