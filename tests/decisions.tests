@@ -1,4 +1,4 @@
-import discriminant { Cost, Example, Options, Selection, cross_validate, fit, quadratic }
+import discriminant { Cost, Example, Options, Selection, cross_validate, fit, linear, quadratic }
 import math
 import random
 import ./helpers { are_near, cloud, on_a_line }
@@ -165,4 +165,31 @@ test "a tie among many classes goes to the first" {
 test "without a limit, a very distant specimen gets the label of the nearer class" {
   expect fit(mushrooms(), Options<Text> { limit: :unlimited }).classify([1e18]).decision
     == :label("deadly")
+}
+
+test "however far out a specimen is, a linear fit goes by its side of the boundary" (seed: u32) {
+  var rng = random.new(seed)
+  model = fit(
+    cloud(edit rng, "a", 20, [0.0, 0.0], [1.0, 2.0])
+      + cloud(edit rng, "b", 20, [2.0, 2.0], [1.0, 2.0]),
+    Options<Text> { blends: [linear], selection: :keep_all, limit: :unlimited },
+  )
+
+  // The boundary is at right angles to the axis's weights, once they're in the examples' units.
+  (weights, deviations) = (model.projection().axes[0].weights, model.classes[0].standard_deviations)
+  (x, y) = (weights[0] / deviations[0], weights[1] / deviations[1])
+  (start_x, start_y) = (1.0 + rng.normal(), 1.0 + rng.normal())
+  nearby = model.classify([start_x, start_y]).probability("b")
+  for power in 0..=11 {
+    along = (10.0).powi(power)
+    moved = model.classify([start_x + along * y, start_y - along * x])
+    expect moved.probability("b").is_near(nearby, 1e-3)
+  }
+
+  side = model.classify([1e3 * x, 1e3 * y]).decision
+  for power in 4..=150 {
+    across = (10.0).powi(power)
+    expect model.classify([across * x, across * y]).decision == side
+    expect model.classify([-across * x, -across * y]).decision != side
+  }
 }
