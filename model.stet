@@ -217,7 +217,7 @@ fn Model.assess(self, point: [F64]) -> List<Assessment<Label>> {
   claim has_expected_costs(result, @costs)
 
   squares = @classes.map(class => class.spread.squared_distance(point, class.standard_center))
-  probabilities = @probabilities(squares)
+  probabilities = @probabilities(point, squares)
   var assessments = List<Assessment<Label>>()
   for at, class in @classes {
     invariant every done, each in assessments {
@@ -241,14 +241,34 @@ fn Model.assess(self, point: [F64]) -> List<Assessment<Label>> {
 fn mean_cost(costs: [F64], probabilities: [F64]) -> F64 { math.exact_dot(costs, probabilities) }
 
 // Applies Bayes' rule to the squared distances from the classes.
-fn Model.probabilities(self, squares: [F64]) -> List<F64> {
+fn Model.probabilities(self, point: [F64], squares: [F64]) -> List<F64> {
   claim result.size == @classes.size
 
   // Distances that all overflow can't be compared, so they leave the priors as they were.
   if squares.all(square => not square.is_finite()) { return @classes.map(class => class.prior) }
 
-  logs = List.filled_by(@classes.size, at => @classes[at].log_peak - squares[at] / 2.0)
+  excesses = @excesses_over_nearest(point, squares)
+  logs = List.filled_by(@classes.size, at => @classes[at].log_peak - excesses[at] / 2.0)
   normalize_logs(logs).map(log => log.exp())
+}
+
+// Below this, the rounding errors in a squared distance are too small to show in a probability.
+const far_square = 1e4
+
+// Returns how much each squared distance exceeds the least. Far from classes that have the same
+// spread, the squares differ only in digits that rounding has lost, so they can't be subtracted.
+fn Model.excesses_over_nearest(self, point: [F64], squares: [F64]) -> List<F64> {
+  nearest_at = squares.find_min_by(square => square) else panic("a model has a class")
+  nearest = @classes[nearest_at]
+  least = squares[nearest_at]
+  List.filled_by(squares.size, at => {
+    class = @classes[at]
+    if least > far_square and class.spread == nearest.spread {
+      class.spread.squared_distance_excess(point, class.standard_center, nearest.standard_center)
+    } else {
+      squares[at] - least
+    }
+  })
 }
 
 // Turns the logarithms of weights into those of probabilities. One of them has to be finite.

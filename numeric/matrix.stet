@@ -116,6 +116,14 @@ pub fn Cholesky.squared_distance(self, point: [F64], center: [F64]) -> F64 {
   if squared.is_nan() { F64.infinity() } else { squared }
 }
 
+// Returns a point's squared distance from `center` less that from `other`, without squaring either.
+pub fn Cholesky.squared_distance_excess(self, point: [F64], center: [F64], other: [F64]) -> F64 {
+  var gap = difference(other, center), offset = difference(point, other)
+  @whiten(edit gap)
+  @whiten(edit offset)
+  math.dot(gap, gap) + 2.0 * math.dot(gap, offset)
+}
+
 pub fn Cholesky.log_determinant(self) -> F64 {
   2.0 * math.sum_of(@rows, row => row[row.size - 1].ln())
 }
