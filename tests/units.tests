@@ -2,7 +2,7 @@
 
 import discriminant { Example, Options, cross_validate, fit }
 import random
-import ./helpers { are_near, cloud }
+import ./helpers { are_near, cloud, on_a_line }
 
 // With a `direction` of -1, the second measurement's scale also runs backward.
 fn in_other_units(measurements: [F64], direction: F64) -> List<F64> {
@@ -71,4 +71,11 @@ test "an axis with two equal and opposite weights points the same way in any uni
 
   axis = fit(examples, Options<Int> { selection: :keep_all }).projection().axes[0]
   expect are_near(axis.weights, [0.70711, -0.70711], 1e-5)
+}
+
+test "a specimen halfway between two classes gets the earlier one in any units" {
+  unit = each(1.0, 0.1, 2.54, 0.3048, 1.8, 7.0)
+  examples = on_a_line("low", [1.0, 2.0].map(value => value * unit))
+    + on_a_line("high", [4.0, 5.0].map(value => value * unit))
+  expect fit(examples).classify([3.0 * unit]).decision == :label("low")
 }
