@@ -79,3 +79,35 @@ test "a specimen halfway between two classes gets the earlier one in any units" 
     + on_a_line("high", [4.0, 5.0].map(value => value * unit))
   expect fit(examples).classify([3.0 * unit]).decision == :label("low")
 }
+
+// A few examples with small whole numbers, which often tie or lie in a plane.
+fn whole_number_study(edit rng: random.Rng, measurement_count: Size) -> List<Example<Int>> {
+  List.filled_by(rng.between(4, 12), _ => {
+    label = rng.below(3)
+    values = List.filled_by(measurement_count, _ => F64(rng.below(3) + label * rng.below(3)))
+    Example { label, measurements: values }
+  })
+}
+
+fn in_metric(measurements: [F64]) -> List<F64> {
+  List.filled_by(measurements.size, at => {
+    (measurements[at] - [0.0, 32.0, 0.0][at]) * [2.54, 5.0 / 9.0, 0.1][at]
+  })
+}
+
+fn all_in_metric(examples: [Example<Int>]) -> List<Example<Int>> {
+  examples.map(example => Example { ..example, measurements: in_metric(example.measurements) })
+}
+
+test "a change of units changes no decision about whole numbers" {
+  var rng = random.new(1)
+  for _ in 0..1_000 {
+    examples = whole_number_study(edit rng, 1)
+    options = Options<Int> { priors: if rng.chance(0.5) { :equal } else { :as_in_examples } }
+    (model, converted) = (fit(examples, options), fit(all_in_metric(examples), options))
+    for half in 0..12 {
+      specimen = [F64(half) / 2.0]
+      expect model.classify(specimen).decision == converted.classify(in_metric(specimen)).decision
+    }
+  }
+}
