@@ -18,6 +18,7 @@ import ./numeric/matrix { Cholesky, Symmetric }
 import ./numeric/sample { Group, Sample }
 import ./numeric/scale { Scale }
 import ./numeric/stepwise
+import ./numeric/ties
 
 // A specimen whose class is known. All examples list the same measurements in the same order.
 pub data Example<Label: Key + Copy + Owned> { label: Label, measurements: List<F64> }

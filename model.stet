@@ -48,7 +48,8 @@ pub type Class<Label: Key + Copy + Owned> {
   pub readonly shared_fraction: F64,
   standard_center: List<F64>,
   spread: Cholesky,
-  // The logarithm of the prior times the density at the center, apart from a constant.
+  log_prior: F64,
+  // The logarithm of the density at the center, apart from a constant.
   log_peak: F64,
 }
 
@@ -77,7 +78,8 @@ fn Class.new(
     ),
     shared_fraction: blending.shared_fraction(blend, group),
     standard_center: group.center,
-    log_peak: log_prior - spread.log_determinant() / 2.0,
+    log_prior,
+    log_peak: -spread.log_determinant() / 2.0,
     spread,
   }
 }
@@ -248,7 +250,11 @@ fn Model.probabilities(self, point: [F64], squares: [F64]) -> List<F64> {
   if squares.all(square => not square.is_finite()) { return @classes.map(class => class.prior) }
 
   excesses = @excesses_over_nearest(point, squares)
-  logs = List.filled_by(@classes.size, at => @classes[at].log_peak - excesses[at] / 2.0)
+  log_densities = List.filled_by(@classes.size, at => @classes[at].log_peak - excesses[at] / 2.0)
+
+  // Otherwise rounding, and so the units, would pick the label of a specimen between two classes.
+  leveled = ties.level(log_densities)
+  logs = List.filled_by(@classes.size, at => @classes[at].log_prior + leveled[at])
   normalize_logs(logs).map(log => log.exp())
 }
 

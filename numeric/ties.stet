@@ -15,3 +15,18 @@ pub fn first_best(scores: [F64], example_count: Int) -> Int {
   best = scores.max() else panic("there's a score")
   scores.find_where(score => not beats(best, score, example_count)) else panic("one is the best")
 }
+
+// Takes the scores of one example, and returns them less the best. Those that tie come out equal.
+pub fn level(scores: [F64]) -> List<F64> {
+  require not scores.is_empty()
+
+  leveled = scores.map(score => {
+    F64(
+      scores.first_where(other => not beats(score, other, 1) and not beats(other, score, 1))
+        else panic("a score ties with itself")
+    )
+  })
+
+  best = leveled.max() else panic("there's a score")
+  leveled.map(score => score - best)
+}
