@@ -111,3 +111,14 @@ test "a change of units changes no decision about whole numbers" {
     }
   }
 }
+
+test "examples that lie in a plane keep the same measurements in any units" {
+  examples: List<Example<Int>> = [
+    Example { label: 2, measurements: [4.0, 5.0, 2.0] },
+    Example { label: 1, measurements: [3.0, 2.0, 1.0] },
+    Example { label: 1, measurements: [3.0, 2.0, 1.0] },
+    Example { label: 1, measurements: [2.0, 1.0, 0.0] },
+  ]
+
+  expect fit(all_in_metric(examples)).kept() == fit(examples).kept()
+}
