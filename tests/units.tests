@@ -122,3 +122,13 @@ test "examples that lie in a plane keep the same measurements in any units" {
 
   expect fit(all_in_metric(examples)).kept() == fit(examples).kept()
 }
+
+test "a change of units changes no choice that's made for whole numbers" {
+  set_time_limit(120s)
+  var rng = random.new(1)
+  for _ in 0..4_000 {
+    examples = whole_number_study(edit rng, 3)
+    (model, converted) = (fit(examples), fit(all_in_metric(examples)))
+    expect model.kept() == converted.kept() and model.blend == converted.blend
+  }
+}
