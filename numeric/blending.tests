@@ -77,8 +77,9 @@ test "the chosen blend is the one that refitting scores highest" (seed: u32) {
 
   amounts = [(16.0, 0.5), (16.0, 0.0), (1.0, 0.5), (1.0, 0.0), (0.0, 1.0)]
   blends = amounts.map(((count, shrinkage)) => Blend { sharing: :borrow(count), shrinkage })
-  best = amounts.find_max_by(((count, shrinkage)) => score_by_refitting(count, shrinkage, sample))
-  expect blends.find(choose(blends, sample)) == best
+  scores = amounts.map(((count, shrinkage)) => score_by_refitting(count, shrinkage, sample))
+  first_best = scores.find_where(score => scores.all(other => other <= score + 0.01))
+  expect blends.find(choose(blends, sample)) == first_best
 }
 
 test "a blend isn't chosen if one example gives a class all of its spread" {

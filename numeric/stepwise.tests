@@ -28,7 +28,10 @@ test "a climb ends where no step helps, and the shortcut scores each step exactl
   peak = criterion.climb(start)
   for variable, predicted in criterion.scores_after_a_step(peak) {
     actual = criterion.evaluate(toggled(peak.kept, variable)).score
-    expect predicted.is_near(actual, 1e-8) and actual <= peak.score + 1e-7
+    expect predicted.is_near(actual, 1e-8)
+
+    // The best step may tie with an earlier one, which ties with staying.
+    expect actual <= peak.score + 2.0 * 0.01 + 1e-7
   }
 }
 

@@ -4,8 +4,12 @@
 // The difference, for each example, that's put down to rounding.
 const margin = 1e-9
 
+// Where examples lie in a plane, a score rests on the variance floor, and has only about four exact
+// decimals. This covers that, and is still far too small to count as evidence for a choice.
+const least_evidence = 0.01
+
 pub fn beats(score: F64, other: F64, example_count: Int) -> Bool {
-  score > other + margin * F64(example_count)
+  score > other + least_evidence + margin * F64(example_count)
 }
 
 // Returns the position of the first score that no other beats.
@@ -21,10 +25,8 @@ pub fn level(scores: [F64]) -> List<F64> {
   require not scores.is_empty()
 
   leveled = scores.map(score => {
-    F64(
-      scores.first_where(other => not beats(score, other, 1) and not beats(other, score, 1))
-        else panic("a score ties with itself")
-    )
+    scores.first_where(other => score - margin <= other <= score + margin)
+      else panic("a score ties with itself")
   })
 
   best = leveled.max() else panic("there's a score")
