@@ -126,3 +126,22 @@ test "repeated measurements don't change the answers for a rare class that's far
     }
   }
 }
+
+// A column for each of `count` colors, with 1 in the specimen's own.
+fn color_columns(color: Int, count: Size) -> List<F64> {
+  List.filled_by(count, at => if at == color { 1.0 } else { 0.0 })
+}
+
+test "classes with the same colors are equally likely, however many examples there are" {
+  set_time_limit(120s)
+
+  // Each class has every color equally often, but in its own order.
+  examples = List.filled_by(300_000, at => {
+    (label, turn) = (at % 2, at / 2)
+    color = if label == 0 { turn % 3 } else { turn / 50_000 }
+    Example { label, measurements: color_columns(color, 3) }
+  })
+
+  model = fit(examples, Options<Int> { blends: [quadratic], selection: :keep_all })
+  expect model.classify(color_columns(0, 3)).probability(0).is_near(0.5, 1e-3)
+}
