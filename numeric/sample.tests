@@ -14,3 +14,12 @@ test "kurtosis leaves out flat groups, and ignores how wide the others are" {
   sample = Sample.new(groups.map(values => Group.new(values.map(value => List.filled(1, value)))))
   expect sample.kurtosis(0) == 1.5
 }
+
+test "a scatter's rounding errors stay far below the floor, however many points there are" {
+  (count, levels) = (each(10, 1_000, 300_000), each(2, 3, 7))
+  values = List.filled_by(count, at => F64(at % levels) / 3.0)
+  group = Group.new(values.map(value => List.filled(1, value)))
+  offsets = values.map(value => value - group.center[0])
+  error = group.scatter.at(0, 0) / math.exact_dot(offsets, offsets) - 1.0
+  expect error.abs() < matrix.variance_floor / 1e3
+}
