@@ -21,8 +21,19 @@ pub fn Group.new(take points: List<List<F64>>) -> Group {
     offsets.push(values.map(value => value - mean))
   }
 
-  scatter = Symmetric.filled_by(center.size, (a, b) => math.dot(offsets[a], offsets[b]))
+  scatter = Symmetric.filled_by(center.size, (a, b) => pairwise_dot(offsets[a], offsets[b]))
   Group { points, center, scatter }
+}
+
+// In a running sum, the rounding errors of repeated values add up until they pass the variance
+// floor. Adding halves keeps them small.
+fn pairwise_dot(a: [F64], b: [F64]) -> F64 {
+  require a.size == b.size
+
+  if a.size <= 256 { return math.dot(a, b) }
+
+  half = a.size / 2
+  pairwise_dot(a[..half], b[..half]) + pairwise_dot(a[half..], b[half..])
 }
 
 // The degrees of freedom in its scatter, since one example goes to finding the center.
