@@ -75,3 +75,16 @@ test "a flat class has a millionth of the overall spread, or more beside a far w
   expect are_near(model.classes[1].standard_deviations, [0.25e-6, overall * 1e-6], 1e-12)
   expect are_near(model.classes[1].center, [0.0, 10.0], 1e-9)
 }
+
+test "a class of whales doesn't blur the mice" {
+  // These are weights in grams.
+  model = fit(
+    on_a_line("shrew", [7.0, 8.0, 8.0, 9.0])
+      + on_a_line("mouse", [18.0, 20.0, 20.0, 22.0])
+      + on_a_line("whale", [0.9e8, 1.0e8, 1.0e8, 1.1e8])
+  )
+
+  expect model.classes[0].standard_deviations[0].is_near(0.8165, 1e-3)
+  expect model.classify([8.0]).probability("shrew") > 0.99
+  expect model.classify([80.0]).decision == :unfamiliar
+}
