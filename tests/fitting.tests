@@ -1,4 +1,5 @@
 import discriminant { Example, FitError, Options, SpecimenError, fit, quadratic }
+import random
 import ../demo/iris
 import ./helpers { are_near, on_a_line }
 
@@ -87,4 +88,18 @@ test "a class of whales doesn't blur the mice" {
   expect model.classes[0].standard_deviations[0].is_near(0.8165, 1e-3)
   expect model.classify([8.0]).probability("shrew") > 0.99
   expect model.classify([80.0]).decision == :unfamiliar
+}
+
+test "a quadratic fit gives each class its own spread, whatever the others' sizes" (seed: u32) {
+  var rng = random.new(seed), examples = List<Example<Text>>(), deviations = List<F64>()
+  for class in 0..4 {
+    (center, deviation) = ((10.0).pow(9.0 * rng.float()), (10.0).pow(9.0 * rng.float()))
+    examples += on_a_line("{class}", [center - deviation, center, center + deviation])
+    deviations.push(deviation)
+  }
+
+  model = fit(examples, Options<Text> { blends: [quadratic], selection: :keep_all })
+  for at, class in model.classes {
+    expect (class.standard_deviations[0] / deviations[at]).is_near(1.0, 1e-4)
+  }
 }
