@@ -149,20 +149,19 @@ fn varying_measurements<Label: Key + Copy + Owned>(examples: [Example<Label>]) -
   variables
 }
 
-// A rare class can be far wider than all the examples together, and its rounding errors would then
-// swamp the variance floor. Such a measurement gets a larger unit, so that all the classes still
-// have the same floor.
+// The variance floor mustn't be swamped by a wide class's rounding errors, or swamp a narrow
+// class's spread. Changing a measurement's unit avoids both, and leaves the classes with the same
+// floor wherever that's possible, so that collinear measurements favor none of them.
 fn with_room_for_every_class<Label: Key + Copy + Owned>(
   examples: [Example<Label>],
   members: Map<Label, List<Int>>,
   take variables: List<Variable>,
 ) -> (List<Variable>, Sample) {
   sample = sample_of(examples, members, variables)
-  excesses =
-    List.filled_by(variables.size, at => sample.widest_deviation(at) / matrix.max_deviation)
-  if excesses.all(excess => excess <= 1.0) { return (variables, sample) }
+  factors = List.filled_by(variables.size, at => sample.unit_factor(at))
+  if factors.all(factor => factor == 1.0) { return (variables, sample) }
 
-  for at, excess in excesses { variables[at].scale.enlarge_unit(max(excess, 1.0)) }
+  for at, factor in factors { variables[at].scale.multiply_unit(factor) }
   rescaled = sample_of(examples, members, variables)
   (variables, rescaled)
 }

@@ -29,17 +29,26 @@ pub fn Symmetric.restricted_to(self, kept: [Int]) -> Symmetric {
 }
 
 // The variance that's added in every direction when a covariance is factored, so that a class that
-// doesn't vary in some direction still has distances. Measurements are scaled to a variance of 1,
-// so this is well above rounding errors, and far below any spread that real data shows.
+// doesn't vary in some direction still has distances. Measurements are scaled so that this is well
+// above rounding errors, and well below the spread of any class that does vary.
 pub const variance_floor = 1e-12
 
 // The widest spread whose rounding errors stay well below the floor. Errors that pass the floor
 // grow with each collinear variable, until the factor overflows.
 pub const max_deviation = 4.0
 
+// The narrowest spread that the floor widens by no more than 0.005%.
+pub const min_deviation = 1e-4
+
+// A spread that's too wide for the usual floor gets a higher one.
+fn floor_under(variance: F64) -> F64 {
+  variance_floor * max(1.0, variance / (max_deviation * max_deviation))
+}
+
 // Returns a variable's standard deviation in a covariance, with the floor added.
 pub fn Symmetric.deviation(self, variable: Int) -> F64 {
-  (@at(variable, variable) + variance_floor).sqrt()
+  variance = @at(variable, variable)
+  (variance + floor_under(variance)).sqrt()
 }
 
 pub fn Symmetric.correlation(self, a: Int, b: Int) -> F64 {
@@ -73,7 +82,7 @@ pub fn Cholesky.unexplained_variance(self, take covariances: List<F64>, variance
 
 fn variance_left(variance: F64, whitened_covariances: [F64]) -> F64 {
   // The difference is only ever negative through rounding.
-  max(variance - math.dot(whitened_covariances, whitened_covariances), 0.0) + variance_floor
+  max(variance - math.dot(whitened_covariances, whitened_covariances), 0.0) + floor_under(variance)
 }
 
 // Returns an entry on the diagonal of the covariance's inverse.

@@ -16,7 +16,7 @@ pub fn Group.new(take points: List<List<F64>>) -> Group {
   var center = List<F64>(), offsets = List<List<F64>>()
   for variable in 0..points[0].size {
     values = points.map(point => point[variable])
-    mean = math.sum(values) / F64(values.size)
+    mean = math.exact_sum(values) / F64(values.size)
     center.push(mean)
     offsets.push(values.map(value => value - mean))
   }
@@ -78,15 +78,25 @@ pub fn Sample.dimensions(self) -> Size { @pooled.size() }
 // The degrees of freedom in the pooled covariance.
 pub fn Sample.freedom(self) -> Int { @size - @groups.size }
 
-// Returns the largest standard deviation that any group has in a variable.
-pub fn Sample.widest_deviation(self, variable: Int) -> F64 {
-  var widest = 0.0
+// A group whose spread is a smaller part of that of all the examples is taken to be flat. A floor
+// that stayed below it would come too near the rounding errors in its center.
+const least_deviation = 1e-10
+
+// Returns what to multiply a variable's unit by, so that the variance floor suits every group. A
+// rare group can be far wider than all the examples together, and any group can be far narrower. If
+// no unit suits both, the narrow one wins, since the wide one can be given a floor of its own.
+pub fn Sample.unit_factor(self, variable: Int) -> F64 {
+  var for_widest = 1.0, for_narrowest = F64.infinity()
   for group in @groups {
     if group.freedom() == 0 { continue }
-    widest = max(widest, group.scatter.at(variable, variable) / F64(group.freedom()))
+    deviation = (group.scatter.at(variable, variable) / F64(group.freedom())).sqrt()
+    for_widest = max(for_widest, deviation / matrix.max_deviation)
+    if deviation >= least_deviation {
+      for_narrowest = min(for_narrowest, deviation / matrix.min_deviation)
+    }
   }
 
-  widest.sqrt()
+  min(for_widest, for_narrowest)
 }
 
 // Returns a variable's kurtosis within the groups that it varies in, each measured by its own

@@ -6,7 +6,17 @@ test "groups have centers and scatters, which are pooled by their degrees of fre
   sample = Sample.new([three, Group.new([[9.0, 9.0]])])
   expect sample.size == 4 and sample.freedom() == 2 and sample.dimensions() == 2
   expect sample.pooled.at(1, 0) == 1.5 and sample.total.at(0, 0) == 25.0
-  expect sample.widest_deviation(0) == 1.0 and sample.widest_deviation(1) == (3.0).sqrt()
+}
+
+fn unit_factor_for(deviations: [F64]) -> F64 {
+  groups = deviations.map(deviation => Group.new([[-deviation], [0.0], [deviation]]))
+  Sample.new(groups + [Group.new([[9.0]])]).unit_factor(0)
+}
+
+test "a unit changes only for a very wide or very narrow group, and the narrow one wins" {
+  expect unit_factor_for([0.0, 1e-11, 2e-4, 4.0]) == 1.0
+  expect unit_factor_for([1.0, 40.0]) == 10.0
+  expect unit_factor_for([1e-7, 40.0]).is_near(1e-3, 1e-15)
 }
 
 test "kurtosis leaves out flat groups, and ignores how wide the others are" {

@@ -1,6 +1,6 @@
 // Converts one measurement to standard units, in which the examples have a mean of 0 and a variance
 // of 1. All the statistics are done in those, so the user's choice of units can't affect them.
-// The unit is made larger only where one class is far wider than all the examples together.
+// The unit is only changed where a class is far wider or narrower than all the examples together.
 
 import math
 
@@ -23,7 +23,7 @@ pub fn Scale.of(values: [F64]) -> Scale? {
 pub fn Scale.standardize(self, value: F64) -> F64 { (value.ldexp(-@exponent) - @mean) / @deviation }
 
 // Makes the standard unit `factor` times as long.
-pub fn Scale.enlarge_unit(edit self, factor: F64) { @deviation *= factor }
+pub fn Scale.multiply_unit(edit self, factor: F64) { @deviation *= factor }
 
 // Converts a position back to the user's units.
 pub fn Scale.restore(self, position: F64) -> F64 {

@@ -127,6 +127,28 @@ test "repeated measurements don't change the answers for a rare class that's far
   }
 }
 
+test "repeated measurements don't change the distances when no one floor suits both classes" {
+  var rng = random.new(1)
+  width = each(1e5, 1e7, 1e9)
+  plain = cloud(edit rng, "narrow", 40, [0.0; 2], [1.0; 2])
+    + cloud(edit rng, "wide", 40, [0.0; 2], [width; 2])
+  repeated = plain.map(example => Example {
+    ..example,
+    measurements: mixed([example.measurements[0], example.measurements[1]]),
+  })
+
+  options = Options<Text> { blends: [quadratic], selection: :keep_all }
+  (of_plain, of_repeated) = (fit(plain, options), fit(repeated, options))
+  for at, example in plain {
+    (expected, actual) =
+      (of_plain.classify(example.measurements), of_repeated.classify(repeated[at].measurements))
+    expect actual.decision == :label(example.label)
+    for class, assessment in actual.assessments {
+      expect (assessment.distance / expected.assessments[class].distance).is_near(1.0, 1e-3)
+    }
+  }
+}
+
 // A column for each of `count` colors, with 1 in the specimen's own.
 fn color_columns(color: Int, count: Size) -> List<F64> {
   List.filled_by(count, at => if at == color { 1.0 } else { 0.0 })
