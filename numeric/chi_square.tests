@@ -10,3 +10,6 @@ test "quantiles match the printed tables" {
 // With many degrees of freedom, the median is two thirds below the mean.
 expect quantile(0.5, 3001).is_near(3000.333, 0.001)
 expect quantile(0.999, 0) == 0.0
+
+// With two degrees of freedom, a small quantile is twice its probability.
+expect (quantile(1e-20, 2) / 2e-20).is_near(1.0, 1e-9)
