@@ -35,3 +35,5 @@ test "the density below a quantile adds up to its probability, however small" {
     1e-6,
   )
 }
+
+expect 0.0 < quantile(5e-324, each(1, 2)) < 1e-300
