@@ -223,3 +223,11 @@ test "noise of any shape is dropped nine times in ten, and a real difference in 
   expect useless <= 40 * 5 / 10
   expect useful == 40 * 2
 }
+
+test "one measurement that differs in spread doesn't push out those that differ in center" {
+  var rng = random.new(1), center = [0.6; 21], deviations = [1.0; 21]
+  (center[20], deviations[20]) = (0.0, 3.0)
+  examples =
+    cloud(edit rng, "a", 500, [0.0; 21], [1.0; 21]) + cloud(edit rng, "b", 500, center, deviations)
+  expect fit(examples).kept().size == 21
+}
