@@ -231,3 +231,18 @@ test "one measurement that differs in spread doesn't push out those that differ 
     cloud(edit rng, "a", 500, [0.0; 21], [1.0; 21]) + cloud(edit rng, "b", 500, center, deviations)
   expect fit(examples).kept().size == 21
 }
+
+test "letting the spreads differ never loses a measurement that a linear fit keeps" (seed: u32) {
+  var rng = random.new(seed), examples = List<Example<Text>>()
+  (count, gap) = (rng.between(1, 12), rng.float())
+  for class in 0..rng.between(2, 4) {
+    center = List.filled_by(count, _ => gap * rng.normal())
+    deviations = List.filled_by(count, _ => if rng.chance(0.2) { 4.0 } else { 1.0 })
+    examples += cloud(edit rng, "{class}", rng.between(2, 60), center, deviations)
+  }
+
+  kept = fit(examples).kept()
+  for position in fit(examples, Options<Text> { blends: [linear] }).kept() {
+    expect kept.has(position)
+  }
+}
