@@ -2,7 +2,7 @@
 //
 // The score is the evidence that the classes differ in the kept measurements, less a price for
 // keeping them. The usual evidence, Wilks' lambda, only sees differences between centers, so a
-// second score adds Box's M, which sees differences between spreads.
+// second search adds Box's M, which sees differences between spreads.
 
 import math
 import ./matrix { Cholesky, Symmetric }
@@ -21,31 +21,24 @@ const borrowed_examples = 4.0
 pub fn select(sample: Sample, spreads_may_differ: Bool) -> List<Int> {
   if sample.dimensions() == 0 { return [] }
 
-  // Starting from all the measurements finds those that only help together.
-  var starts: List<List<Int>> = [[]]
-  everything = without_repeats(sample.total)
-  if everything.size <= sample.freedom() { starts.push(everything) }
+  by_centers = Criterion.of_centers(sample).search()
+  if not spreads_may_differ { return by_centers }
 
-  by_centers = Criterion.of_centers(sample).best_climb(starts)
-  if not spreads_may_differ { return by_centers.kept }
-
-  by_spreads = Criterion.of_centers_and_spreads(sample, by_centers.kept).best_climb(starts)
-  if ties.beats(by_spreads.score, by_centers.score, sample.size) {
-    by_spreads.kept
-  } else {
-    by_centers.kept
-  }
+  // This search charges each measurement for its correlations too, so left to itself it would drop
+  // some that tell the centers apart.
+  Criterion.of_centers_and_spreads(sample, required: by_centers).search()
 }
 
-fn without_repeats(total: Symmetric) -> List<Int> {
-  var kept = List<Int>(), factor = Cholesky.empty()
+// Returns `kept` with every other measurement that isn't a repeat, in rising order.
+fn with_all_but_repeats(total: Symmetric, take kept: List<Int>) -> List<Int> {
+  var factor = Cholesky.of(total.restricted_to(kept))
   for variable in 0..total.size() {
-    if is_repeat(total, factor, kept, variable) { continue }
+    if kept.has(variable) or is_repeat(total, factor, kept, variable) { continue }
     factor.add_variable(total.entries(variable, kept), total.at(variable, variable))
     kept.push(variable)
   }
 
-  kept
+  kept.sorted()
 }
 
 // `factor` is that of the kept part of `total`.
@@ -70,6 +63,8 @@ type Criterion {
   spread_count: Int,
   // What each measurement costs beyond the usual price.
   surcharges: List<F64>,
+  // The measurements that are never dropped.
+  required: List<Int>,
 }
 
 type Selection { kept: List<Int>, score: F64, evidence: F64, factors: List<Cholesky> }
@@ -81,15 +76,15 @@ fn Criterion.of_centers(sample: Sample) -> Criterion {
     Term { weight: -weight, covariance: sample.pooled },
   ]
 
-  Criterion { sample, terms, spread_count: 1, surcharges: List.filled(sample.dimensions(), 0.0) }
+  surcharges = List.filled(sample.dimensions(), 0.0)
+  Criterion { sample, terms, spread_count: 1, surcharges, required: [] }
 }
 
 // Where those two terms are in every criterion.
 const total_term = 0
 const pooled_term = 1
 
-// The measurements that are `vouched_for` tell the centers apart, so their tails don't matter.
-fn Criterion.of_centers_and_spreads(sample: Sample, vouched_for: [Int]) -> Criterion {
+fn Criterion.of_centers_and_spreads(sample: Sample, take required: List<Int>) -> Criterion {
   var terms = Criterion.of_centers(sample).terms
   for group in sample.groups {
     if group.freedom() == 0 { continue }
@@ -103,11 +98,8 @@ fn Criterion.of_centers_and_spreads(sample: Sample, vouched_for: [Int]) -> Crite
   }
 
   spread_count = sample.groups.count(group => group.freedom() > 0)
-  surcharges = List.filled_by(sample.dimensions(), variable => {
-    if vouched_for.has(variable) { 0.0 } else { tail_surcharge(sample, variable, spread_count) }
-  })
-
-  Criterion { sample, terms, spread_count, surcharges }
+  surcharges = List.filled_by(sample.dimensions(), at => tail_surcharge(sample, at, spread_count))
+  Criterion { sample, terms, spread_count, surcharges, required }
 }
 
 // Box's M supposes that classes are normal. Longer tails multiply the evidence that chance gives
@@ -117,9 +109,14 @@ fn tail_surcharge(sample: Sample, variable: Int, spread_count: Int) -> F64 {
   excess * 2.0 * (F64(spread_count - 1) + luck(sample))
 }
 
-fn Criterion.best_climb(self, starts: [List<Int>]) -> Selection {
-  peaks = starts.map(start => @climb(start))
-  peaks[ties.first_best(peaks.map(peak => peak.score), @sample.size)]
+fn Criterion.search(self) -> List<Int> {
+  var peaks: List<Selection> = [@climb(@required)]
+
+  // Starting from all the measurements finds those that only help together.
+  everything = with_all_but_repeats(@sample.total, @required)
+  if everything.size <= @sample.freedom() { peaks.push(@climb(everything)) }
+
+  peaks[ties.first_best(peaks.map(peak => peak.score), @sample.size)].kept
 }
 
 // Takes the best step until it doesn't help. The score always rises, so no selection comes up
@@ -127,7 +124,10 @@ fn Criterion.best_climb(self, starts: [List<Int>]) -> Selection {
 fn Criterion.climb(self, start: [Int]) -> Selection {
   var current = @evaluate(start)
   loop {
-    variable = ties.first_best(@scores_after_a_step(current), @sample.size)
+    scores = @scores_after_a_step(current)
+    variable = ties.first_best(scores, @sample.size)
+    if scores[variable] == -F64.infinity() { return current }
+
     next = @evaluate(toggled(current.kept, variable))
     if not ties.beats(next.score, current.score, @sample.size) { return current }
     current = next
@@ -151,8 +151,10 @@ fn Criterion.evaluate(self, kept: [Int]) -> Selection {
 }
 
 // Returns the score after adding or dropping each measurement, without factoring anything again.
+// A step that isn't allowed scores minus infinity.
 fn Criterion.scores_after_a_step(self, from: Selection) -> List<F64> {
   List.filled_by(@sample.dimensions(), variable => {
+    if @required.has(variable) { return -F64.infinity() }
     if is_repeat(@sample.total, from.factors[total_term], from.kept, variable) {
       return -F64.infinity()
     }

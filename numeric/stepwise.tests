@@ -66,7 +66,7 @@ test "a measurement's price counts its parameters, luck and the freedom that's l
   expect Criterion.of_centers(sample).price(21) == F64.infinity()
 }
 
-test "long tails raise a measurement's price, unless its centers differ" {
+test "long tails raise a measurement's price" {
   // The kurtosis is 7 in the first measurement, and 1 in the second.
   group = Group.new(List.filled_by(14, at => {
     [if at < 2 { F64(2 * at - 1) } else { 0.0 }, F64(at % 2)]
@@ -75,5 +75,13 @@ test "long tails raise a measurement's price, unless its centers differ" {
   sample = Sample.new([group, group])
   surcharges = Criterion.of_centers_and_spreads(sample, []).surcharges
   expect surcharges[0].is_near(4.0 * (1.0 + (2.0).ln()), 1e-9) and surcharges[1] == 0.0
-  expect Criterion.of_centers_and_spreads(sample, [0]).surcharges == [0.0, 0.0]
+}
+
+test "a required measurement stays, even if it's useless and no other step is allowed" {
+  group = Group.new([[0.0, 0.0], [1.0, 1.0], [2.0, 2.0]])
+  sample = Sample.new([group, group])
+  expect Criterion.of_centers_and_spreads(sample, []).search().is_empty()
+
+  required: List<Int> = [each(0, 1)]
+  expect Criterion.of_centers_and_spreads(sample, required).search() == required
 }
