@@ -30,9 +30,13 @@ pub fn Group.new(take points: List<List<F64>>) -> Group {
 fn pairwise_dot(a: [F64], b: [F64]) -> F64 {
   require a.size == b.size
 
+  claim terminates
+
   if a.size <= 256 { return math.dot(a, b) }
 
   half = a.size / 2
+
+  // allow(deep-input): each call halves the size.
   pairwise_dot(a[..half], b[..half]) + pairwise_dot(a[half..], b[half..])
 }
 
