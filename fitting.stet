@@ -51,6 +51,9 @@ pub fn fit<Label: Key + Copy + Owned>(
 
   claim if succeeds { result.has_costs_of(options) }
 
+  // No label is left out of the comparison of costs and distances, and none is made up.
+  claim if succeeds { result.has_classes_of(examples) }
+
   check_input(examples, options)
   estimate(examples, options)
 }
@@ -96,6 +99,8 @@ fn estimate<Label: Key + Copy + Owned>(
   examples: [Example<Label>],
   options: Options<Label>,
 ) -> Model<Label> {
+  claim result.has_classes_of(examples)
+
   members = members_by_label(examples)
   chosen = choose_measurements(examples, members, options)
   (variables, sample) = with_room_for_every_class(examples, members, chosen)
@@ -119,6 +124,9 @@ fn estimate<Label: Key + Copy + Owned>(
 fn members_by_label<Label: Key + Copy + Owned>(
   examples: [Example<Label>],
 ) -> Map<Label, List<Int>> {
+  claim every example in examples { result.has(example.label) }
+  claim every label, _ in result { examples.any(example => example.label == label) }
+
   var members = Map<Label, List<Int>>()
   for at, example in examples { members.get_or_insert(example.label, []).push(at) }
   members

@@ -26,6 +26,11 @@ spec fn Model.has_costs_of(self, options: Options<Label>) -> Bool {
   }
 }
 
+spec fn Model.has_classes_of(self, examples: [Example<Label>]) -> Bool {
+  (every example in examples { @classes.any(class => class.label == example.label) })
+    and every class in @classes { examples.any(example => example.label == class.label) }
+}
+
 // A measurement that the model uses, and its position among a specimen's measurements.
 type Variable { position: Size, scale: Scale }
 
@@ -61,6 +66,8 @@ fn Class.new(
   blend: Blend,
   variables: [Variable],
 ) -> Class<Label> {
+  claim result.label == old label
+
   size = variables.size
   covariance = blending.covariance(blend, group, sample)
   spread = Cholesky.of(covariance)
