@@ -5,13 +5,24 @@
   may stop measuring it. But a new kind that differs only in a dropped measurement goes unnoticed,
   and a model that keeps no measurement finds nothing unfamiliar.
 - **What is the distance limit?** SPEC.md gives no unit or value. Here it's a Mahalanobis distance,
-  and by default the one that holds 99.9% of a normal class.
+  and by default the one that holds 99.9% of a normal class whose spread is known exactly. With four
+  measurements, that leaves 4% of ordinary specimens unfamiliar at 5 examples a class, and 1.3% at
+  10. The limit could widen for small classes instead, and would then let in more strangers.
 - **How much of the fit has to exclude an example?** Here all of it does, including the choice of
-  measurements and of sharing. That costs one whole fit for each example.
-- **Should rounding be allowed to settle an exact tie?** Rules 3 and 7 pull apart for a specimen that
-  lies exactly between two classes, as it can with whole-number measurements. Here rule 3 wins: the
-  expected costs are compared to the last bit, so a change of units can tip the label. It can also
-  tip a specimen that's exactly at the limit, and swap or turn two axes that separate equally well.
+  measurements and of sharing. That costs one whole fit for each example. Even the priors leave it
+  out, so two equal classes that nothing tells apart score 0%, and not 50%, unless priors are given.
+- **Should `keep_all` drop a measurement that others determine exactly, such as a total?** Here it's
+  kept, so a specimen whose total is off is unfamiliar. But unless the fit is linear or shrunk,
+  rounding then decides that specimen's probabilities, and its label if there's no limit. The total
+  also widens a coverage limit, and counts against a class that's over 40,000 times as wide as
+  another.
+- **Should examples be refused if their sizes differ too much for floating point?** Here they aren't.
+  A class's spread counts as none below 1e-10 of that of all the examples. And a class that lies a
+  million spreads away in two measurements makes one look like a repeat, so it's dropped.
+- **May rounding settle the ties that are left?** Rule 7 can still fail for two axes that separate
+  equally well, which may swap or turn, for a specimen that's at the limit to the last bit, and for
+  labels whose expected costs tie by coincidence. Treating nearly equal costs as tied would mend the
+  last, but loosen rule 3.
 
 ## Rules that must always hold
 1. Each of my examples appears exactly once in the confusion table.
@@ -28,20 +39,23 @@
 - A specimen exactly at the distance limit is familiar.
 - A familiar specimen gets the cheapest label, even if that class is one that it's far from.
 - An unfamiliar specimen still has probabilities. If all its distances overflow, they're the priors.
-- A distance above about 1e154 overflows, and is then beyond any limit. From about 1e15 times the
-  gap between two centers, rounding hides which is nearer, so a specimen that's only familiar because
-  the limit is that large can get the wrong label.
-- A coverage limit takes the estimated spreads as exact, so with few examples more specimens are
-  unfamiliar than it suggests. The confusion table shows how many.
+- Classes whose densities at a specimen agree to a billionth count as equally dense there, so the
+  priors and costs decide between them.
+- A distance above about 1e154 overflows, and is then beyond any limit.
 - Costs and priors have no part in choosing the measurements or the blend.
+- Blends or sets of measurements whose scores are within about 0.01 tie, and the earlier is chosen.
 - With p measurements kept, a class of up to p + 1 examples borrows at least p + 1 examples' worth of
   the pooled spread, even in a quadratic fit.
 - While a blend is chosen, the variances that shrinkage moves toward include the left-out example.
   That example is never the one that a confusion table is judging.
-- Every class's standard deviation is at least a millionth of that of all the examples together, and
-  at least a quarter of a millionth of the widest class's.
+- Even a flat class has a standard deviation. That's a millionth of that of all the examples
+  together, or a quarter of a millionth of the widest class's if that's more. But this floor stays
+  within a hundredth of the narrowest class that varies.
 - A measurement that's the same in every example is always dropped. Of two that repeat each other,
   the stepwise search keeps the earlier one.
+- The default fit keeps every measurement that a linear one would.
+- The search drops a measurement that helps only a little, even if many such would help together. It
+  can keep a yes-or-no measurement whose few yeses happen to fall in one class.
 - If no measurement helps, none is kept, and the priors and costs decide.
 - Examples of a single class can be fitted. That model keeps every measurement that varies.
 - A confusion table is refused if leaving out a fold would leave no class with two examples.
