@@ -4,10 +4,6 @@
 - **Should a dropped measurement be able to make a specimen unfamiliar?** Here it can't, so users
   may stop measuring it. But a new kind that differs only in a dropped measurement goes unnoticed,
   and a model that keeps no measurement finds nothing unfamiliar.
-- **What is the distance limit?** SPEC.md gives no unit or value. Here it's a Mahalanobis distance,
-  and by default the one that holds 99.9% of a normal class whose spread is known exactly. With four
-  measurements, that leaves 4% of ordinary specimens unfamiliar at 5 examples a class, and 1.3% at
-  10. The limit could widen for small classes instead, and would then let in more strangers.
 - **How much of the fit has to exclude an example?** Here all of it does, including the choice of
   measurements and of sharing. That costs one whole fit for each example. Even the priors leave it
   out, so two equal classes that nothing tells apart score 0%, and not 50%, unless priors are given.
@@ -26,9 +22,10 @@
 
 ## Rules that must always hold
 1. Each of my examples appears exactly once in the confusion table.
-2. No example has any part in the fit that judges it.
+2. No example has any part in the fit that judges it, and that includes the limits.
 3. A specimen that gets a label gets the one with the lowest expected cost.
-4. A specimen is unfamiliar exactly when it lies beyond the distance limit from every class.
+4. A specimen is unfamiliar exactly when it lies beyond every class's own limit. One exactly at a
+   limit is familiar.
 5. Class probabilities are between 0 and 1 and add up to 1, however small or flat a class is.
 6. A measurement that was dropped never changes an answer.
 7. The units that I measure in don't change an answer.
@@ -36,7 +33,7 @@
 ## Other rules
 - Classes are listed in the order in which the examples first show them. A tie in expected cost goes
   to the earlier class.
-- A specimen exactly at the distance limit is familiar.
+- In a model that keeps no measurement, every distance is 0, and so is a coverage's limit.
 - A familiar specimen gets the cheapest label, even if that class is one that it's far from.
 - An unfamiliar specimen still has probabilities. If all its distances overflow, they're the priors.
 - Classes whose densities at a specimen agree to a billionth count as equally dense there, so the

@@ -12,9 +12,9 @@ import math
 import parallel
 import unicode
 import ./numeric/blending
-import ./numeric/chi_square
 import ./numeric/directions
 import ./numeric/matrix { Cholesky, Symmetric }
+import ./numeric/prediction
 import ./numeric/sample { Group, Sample }
 import ./numeric/scale { Scale }
 import ./numeric/stepwise

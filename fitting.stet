@@ -39,15 +39,7 @@ pub fn fit<Label: Key + Copy + Owned>(
   // `cross_validate` is proved to use this same estimate.
   claim if succeeds { identical(result, estimate(examples, options)) }
 
-  // The limit is the one that was asked for, and coverage is of the measurements that were kept.
-  claim if succeeds {
-    match options.limit {
-      :coverage(fraction) =>
-        identical(result.distance_limit, chi_square.quantile(fraction, result.kept().size).sqrt())
-      :distance(distance) => result.distance_limit == distance
-      :unlimited => result.distance_limit == F64.max_value()
-    }
-  }
+  claim if succeeds { result.has_limits_of(options.limit, examples.size) }
 
   claim if succeeds { result.has_costs_of(options) }
 
@@ -110,10 +102,18 @@ fn estimate<Label: Key + Copy + Owned>(
   Model {
     measurement_count: examples[0].measurements.size,
     classes: List.filled_by(labels.size, at => {
-      Class.new(labels[at], log_priors[at], sample.groups[at], sample, blend, variables)
+      group = sample.groups[at]
+      limit = options.limit.as_distance(prediction.Basis {
+        dimensions: variables.size,
+        example_count: group.points.size,
+        pooled_freedom: examples.size - labels.size,
+        shared_fraction: blending.shared_fraction(blend, group),
+        shrinkage: blend.shrinkage,
+      })
+
+      Class.new(labels[at], log_priors[at], limit, group, sample, blend, variables)
     }),
     blend,
-    distance_limit: options.limit.as_distance(variables.size),
     variables,
     costs: options.cost_table(labels),
     pooled: blending.covariance(Blend { ..blend, sharing: :pooled }, sample.groups[0], sample),

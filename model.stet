@@ -8,7 +8,6 @@ pub type Model<Label: Key + Copy + Owned> {
   // The classes, in the order in which the examples first showed them.
   pub readonly classes: List<Class<Label>>,
   pub readonly blend: Blend,
-  pub readonly distance_limit: F64,
   variables: List<Variable>,
   // By decided class, and then by actual class.
   costs: List<List<F64>>,
@@ -22,6 +21,27 @@ spec fn Model.has_costs_of(self, options: Options<Label>) -> Bool {
   @costs.size == @classes.size and every row, decided in @classes {
     @costs[row].size == @classes.size and every column, actual in @classes {
       identical(@costs[row][column], options.given_cost(actual.label, decided.label))
+    }
+  }
+}
+
+// Each class has the limit that was asked for. A coverage goes by the measurements that were kept,
+// and by that class's own size and share of the pooled spread.
+spec fn Model.has_limits_of(self, limit: Limit, example_count: Int) -> Bool {
+  every class in @classes {
+    match limit {
+      :coverage(fraction) => identical(
+        class.distance_limit,
+        prediction.limit(fraction, prediction.Basis {
+          dimensions: @kept().size,
+          example_count: class.example_count,
+          pooled_freedom: example_count - @classes.size,
+          shared_fraction: class.shared_fraction,
+          shrinkage: @blend.shrinkage,
+        }),
+      )
+      :distance(distance) => class.distance_limit == distance
+      :unlimited => class.distance_limit == F64.max_value()
     }
   }
 }
@@ -51,6 +71,8 @@ pub type Class<Label: Key + Copy + Owned> {
   pub readonly correlations: List<List<F64>>,
   // How much of its spread is the pooled one, from 0 to 1, before shrinkage.
   pub readonly shared_fraction: F64,
+  // A specimen is unfamiliar if its distance from each class is beyond that class's limit.
+  pub readonly distance_limit: NonNegative,
   standard_center: List<F64>,
   spread: Cholesky,
   log_prior: F64,
@@ -61,6 +83,7 @@ pub type Class<Label: Key + Copy + Owned> {
 fn Class.new(
   take label: Label,
   log_prior: F64,
+  distance_limit: F64,
   group: Group,
   sample: Sample,
   blend: Blend,
@@ -84,6 +107,7 @@ fn Class.new(
       a => List.filled_by(size, b => covariance.correlation(a, b)),
     ),
     shared_fraction: blending.shared_fraction(blend, group),
+    distance_limit,
     standard_center: group.center,
     log_prior,
     log_peak: -spread.log_determinant() / 2.0,
@@ -156,7 +180,7 @@ pub fn Model.classify(self, measurements: [F64]) -> Verdict<Label> fails Specime
 
   claim if succeeds {
     (result.decision is :unfamiliar)
-      == every each in result.assessments { each.distance > @distance_limit }
+      == every at, class in @classes { result.assessments[at].distance > class.distance_limit }
   }
 
   claim if succeeds and result.decision is :label(label) { is_cheapest(label, result.assessments) }
@@ -206,7 +230,7 @@ pub proof fn dropped_measurements_are_ignored(model: Model<Int>, a: [F64], b: [F
 
 fn Model.verdict(self, measurements: [F64]) -> Verdict<Label> {
   assessments = @assess(standardize(measurements, @variables))
-  Verdict { decision: decide(assessments, @distance_limit), assessments }
+  Verdict { decision: decide(assessments, @classes), assessments }
 }
 
 spec fn has_expected_costs<Label: Key + Copy + Owned>(
@@ -306,11 +330,12 @@ spec fn is_cheapest<Label: Key + Copy + Owned>(
 // A tie goes to the class that comes first.
 fn decide<Label: Key + Copy + Owned>(
   assessments: [Assessment<Label>],
-  limit: F64,
+  classes: [Class<Label>],
 ) -> Decision<Label> {
   claim if result is :label(label) { is_cheapest(label, assessments) }
 
-  if assessments.all(each => each.distance > limit) { return :unfamiliar }
+  is_beyond_all = every at, class in classes { assessments[at].distance > class.distance_limit }
+  if is_beyond_all { return :unfamiliar }
 
   cheapest = assessments.min_by(each => each.expected_cost) else panic("some class is in range")
   :label(cheapest.label)

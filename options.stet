@@ -39,15 +39,16 @@ pub data Cost<Label: Key + Copy + Owned> { actual: Label, decided: Label, amount
 pub type Priors<Label: Key + Copy + Owned> = as_in_examples | equal | weights(Map<Label, Positive>)
 
 // How far from a class a specimen may lie and still be familiar. `distance` is a Mahalanobis
-// distance, and `coverage` stands for the distance that holds that fraction of a normal class. With
-// `unlimited`, only a specimen whose squared distances overflow is unfamiliar.
+// distance for every class. `coverage` gives each class the distance that holds that fraction of
+// its new specimens, if it's normal. With `unlimited`, only a specimen whose squared distances
+// overflow is unfamiliar.
 pub type Limit = coverage(Coverage) | distance(NonNegative) | unlimited
 
 pub type Coverage = F64 where 0.0 < it < 1.0
 
-fn Limit.as_distance(self, dimensions: Size) -> F64 {
+fn Limit.as_distance(self, basis: prediction.Basis) -> F64 {
   match self {
-    :coverage(fraction) => chi_square.quantile(fraction, dimensions).sqrt()
+    :coverage(fraction) => prediction.limit(fraction, basis)
     :distance(distance) => distance
     :unlimited => F64.max_value()
   }

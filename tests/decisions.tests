@@ -109,6 +109,13 @@ test "a specimen exactly at the limit is familiar" {
   expect just_short.classify([5.0]).decision == :unfamiliar
 }
 
+test "a specimen exactly at its class's own limit is familiar" {
+  // With nothing to measure, every distance and every limit is 0.
+  model = fit(on_a_line("a", [1.0; 3]) + on_a_line("b", [1.0; 2]))
+  expect model.classes.all(class => class.distance_limit == 0.0)
+  expect model.classify([9.0]).decision == :label("a")
+}
+
 test "the cheapest label may be that of a class that's beyond the limit" {
   poisoning = Cost<Text> { actual: "deadly", decided: "edible", amount: 1e9 }
   model = fit(mushrooms(), Options { costs: [poisoning], limit: :distance(2.0) })
@@ -116,7 +123,8 @@ test "the cheapest label may be that of a class that's beyond the limit" {
 }
 
 test "the default limit holds 99.9% of a normal class" {
-  expect fit(mushrooms()).distance_limit.is_near(3.2905, 1e-4)
+  // Student's t for 4 degrees of freedom is 8.610, and the center adds a third to the variance.
+  expect fit(mushrooms()).classes.all(class => class.distance_limit.is_near(9.942, 1e-3))
 
   unlimited = fit(mushrooms(), Options<Text> { limit: :unlimited })
   expect unlimited.classify([1e6]).decision == :label("deadly")
@@ -130,11 +138,11 @@ fn three_of_six(edit rng: random.Rng, count: Size) -> List<Example<Text>> {
 }
 
 test "a coverage limit holds that much of a class, however many measurements are kept" {
-  // The squared limits are from a table of the chi-square distribution.
-  (selection, kept, square) = each((Selection.stepwise, 3, 6.251), (Selection.keep_all, 6, 10.645))
+  // So many examples bring the squared limits near the chi-square quantiles, 6.251 and 10.645.
+  (selection, kept, square) = each((Selection.stepwise, 3, 6.267), (Selection.keep_all, 6, 10.677))
   var rng = random.new(1)
   model = fit(three_of_six(edit rng, 2_000), Options<Text> { limit: :coverage(0.9), selection })
-  expect model.kept().size == kept and model.distance_limit.powi(2).is_near(square, 1e-3)
+  expect model.kept().size == kept and model.classes[0].distance_limit.powi(2).is_near(square, 1e-3)
 
   specimens = three_of_six(edit rng, 2_000)
   unfamiliar = specimens.count(each => model.classify(each.measurements).decision is :unfamiliar)

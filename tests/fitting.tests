@@ -82,7 +82,8 @@ test "a class of whales doesn't blur the mice" {
   model = fit(
     on_a_line("shrew", [7.0, 8.0, 8.0, 9.0])
       + on_a_line("mouse", [18.0, 20.0, 20.0, 22.0])
-      + on_a_line("whale", [0.9e8, 1.0e8, 1.0e8, 1.1e8])
+      + on_a_line("whale", [0.9e8, 1.0e8, 1.0e8, 1.1e8]),
+    Options<Text> { limit: :distance(3.29) },
   )
 
   expect model.classes[0].standard_deviations[0].is_near(0.8165, 1e-3)

@@ -1,9 +1,10 @@
 // A coverage is the share of a class's new specimens that lie within its limit.
 
-import discriminant { Example, Options, fit, linear, quadratic }
+import discriminant { Blend, Example, Options, default_blends, fit, linear, quadratic }
 import math
 import random
-import ./helpers { on_a_line }
+import ../demo/iris { Species }
+import ./helpers { are_near, on_a_line }
 
 fn equal_classes() -> List<Example<Text>> {
   on_a_line("a", [8.0, 10.0, 12.0]) + on_a_line("b", [18.0, 20.0, 22.0])
@@ -24,6 +25,70 @@ test "a smaller class has a wider limit" {
   (near_a, near_b) = (model.classify([19.0]), model.classify([110.0]))
   expect near_a.assessments[0].distance.is_near(4.5, 1e-3) and near_a.decision == :label("a")
   expect near_b.assessments[1].distance.is_near(3.162, 1e-3) and near_b.decision == :unfamiliar
+}
+
+fn limits<Label: Key + Copy + Owned>(
+  examples: [Example<Label>],
+  options: Options<Label>,
+) -> List<F64> {
+  fit(examples, options).classes.map(class => class.distance_limit)
+}
+
+test "linear and quadratic fits show the textbook prediction limits" {
+  flat = Options<Text> { blends: [linear], limit: :coverage(0.95) }
+  curved = Options { ..flat, blends: [quadratic] }
+  expect are_near(limits(equal_classes(), flat), [3.206, 3.206], 5e-4)
+  expect are_near(limits(unequal_classes(), flat), [2.825, 2.680], 5e-4)
+  expect are_near(limits(unequal_classes(), curved), [4.968, 3.041], 5e-4)
+
+  (blend, limit) = each((linear, 4.513), (quadratic, 4.907))
+  options = Options<Species> { blends: [blend], selection: :keep_all }
+  expect are_near(limits(iris.examples(), options), [limit; 3], 5e-4)
+}
+
+test "a distance that's given is every class's limit" {
+  options = Options<Text> { blends: [linear], limit: :distance(2.5) }
+  expect limits(each(equal_classes(), unequal_classes()), options) == [2.5, 2.5]
+
+  model = fit(equal_classes(), options)
+  expect model.classify([24.0]).decision == :label("b")
+  expect model.classify([26.0]).decision == :unfamiliar
+}
+
+test "other blends follow the rule in README.md" {
+  // Each measurement is 0 in all but one example, so none repeats the others.
+  examples = List.filled_by(26, at => Example<Int> {
+    label: if at < 9 { 0 } else { 1 },
+    measurements: [if at == 0 { 1.0 } else { 0.0 }, if at == 9 { 1.0 } else { 0.0 }],
+  })
+
+  // The first class borrows half of its spread, so v is 16. F(2, d) has a closed form.
+  (shrinkage, m, d) = each((0.0, 15.0, 15.0), (0.125, 15.5, 12.4), (1.0, 16.0, 6.0))
+  blend = Blend { sharing: :borrow(8.0), shrinkage }
+  square = (1.0 + 1.0 / 9.0) * 16.0 / m * d * ((0.001).pow(-2.0 / d) - 1.0)
+  options = Options<Int> { blends: [blend], selection: :keep_all }
+  expect limits(examples, options)[0].is_near(square.sqrt(), 1e-9)
+}
+
+test "every class has a limit, even with more measurements than examples" {
+  examples: List<Example<Text>> = [
+    Example { label: "a", measurements: [1.0, 2.0, 3.0, 4.0, 5.0, 6.0] },
+    Example { label: "a", measurements: [2.0, 1.0, 5.0, 3.0, 8.0, 7.0] },
+    Example { label: "b", measurements: [7.0, 9.0, 4.0, 8.0, 1.0, 2.0] },
+    Example { label: "b", measurements: [9.0, 6.0, 8.0, 7.0, 3.0, 0.0] },
+  ]
+
+  blends: List<Blend> = each(default_blends, [linear], [quadratic])
+  model = fit(examples[..each(3, 4)], Options<Text> { blends, selection: :keep_all })
+  expect model.kept().size == 6
+  expect model.classes.all(class => 0.0 < class.distance_limit < 1e4)
+}
+
+test "a class of one example doesn't make every stranger familiar" {
+  common = on_a_line("common", List.filled_by(41, at => F64(at - 20) / 12.0))
+  model = fit(common + on_a_line("rare", [20.0]))
+  expect model.classify([24.0]).decision == :label("rare")
+  expect model.classify([27.0]).decision == :unfamiliar
 }
 
 // A normal class, whose measurements are mixes of the same independent quantities.

@@ -41,6 +41,7 @@ fn expect_sound_answers(examples: [Example<Kind>], options: Options<Kind>, speci
 
   model = fit(examples, options)
   expect is_sound(model.classify(specimen))
+  expect model.classes.all(class => (class.distance_limit > 0.0) == (model.kept().size > 0))
 
   projection = model.projection(9)
   expect projection.axes.size <= min(model.classes.size - 1, model.kept().size)

@@ -60,8 +60,9 @@ test "a model answers as if the dropped measurements had never been taken" (seed
     Options<Text> { selection: :keep_all },
   )
 
-  expect model.distance_limit == narrow.distance_limit and model.blend == narrow.blend
+  expect model.blend == narrow.blend
   for at, class in model.classes {
+    expect class.distance_limit == narrow.classes[at].distance_limit
     expect class.center == narrow.classes[at].center
     expect class.standard_deviations == narrow.classes[at].standard_deviations
   }
@@ -142,7 +143,10 @@ test "one useful measurement is found among more measurements than examples" {
 test "a lone class keeps its measurements, and can tell a stranger" {
   model = fit(on_a_line("only", [1.0, 2.0, 3.0]))
   expect model.classify([2.5]).decision == :label("only")
-  expect model.classify([9.0]).decision == :unfamiliar
+
+  // Three examples say so little of a spread that the limit is 36.5 standard deviations.
+  expect model.classify([38.0]).decision == :label("only")
+  expect model.classify([39.0]).decision == :unfamiliar
 }
 
 test "the measurement that separates many classes is kept when most have a single example" {

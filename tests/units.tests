@@ -31,6 +31,9 @@ test "a change of units changes no verdict" (seed: u32) {
   examples = three_classes(edit rng)
   (model, converted) = (fit(examples), fit(all_in_other_units(examples, -1.0)))
   expect converted.kept() == model.kept() and converted.blend == model.blend
+  for at, class in model.classes {
+    expect class.distance_limit == converted.classes[at].distance_limit
+  }
 
   specimen = List.filled_by(3, _ => 2.0 * rng.normal())
   (before, after) = (model.classify(specimen), converted.classify(in_other_units(specimen, -1.0)))
