@@ -1,6 +1,9 @@
 // Every fit drops a measurement that earlier ones determine exactly.
 
 import discriminant { Example, Options, fit, quadratic }
+import math
+import random
+import ./helpers { cloud }
 
 fn with_total(label: Str, pairs: [(F64, F64)], unit: F64) -> List<Example<Text>> {
   pairs.map(((x, y)) => Example<Text> { label, measurements: [x * unit, y * unit, (x + y) * unit] })
@@ -27,4 +30,71 @@ test "a lone class drops a total too" {
   model = fit(class_a(1.0))
   expect model.classify([2.0, 3.0, 5.01]).decision == :label("a")
   expect model.kept() == [0, 1]
+}
+
+// `independent` has the positions of the measurements that no earlier ones determine.
+type Study { examples: List<Example<Text>>, independent: List<Int> }
+
+// One to three classes. Each measurement is new, or a mix of earlier ones that may be rounded.
+fn Study.new(edit rng: random.Rng) -> Study {
+  (count, gap) = (rng.between(2, 8), (10.0).pow(3.0 * rng.float()))
+  var examples = List<Example<Text>>(), independent: List<Int> = [0]
+  for class in 0..rng.between(1, 3) {
+    center = List.filled_by(count, _ => gap * rng.normal())
+    examples += cloud(edit rng, "{class}", rng.between(12, 30), center, List.filled(count, 1.0))
+  }
+
+  for position in 1..count {
+    (is_mix, is_rounded) = (rng.chance(0.6), rng.chance(0.3))
+    if not is_mix or is_rounded { independent.push(position) }
+    if not is_mix { continue }
+
+    var weights = List.filled_by(position, _ => if rng.chance(0.5) { 0.0 } else { rng.normal() })
+    weights[rng.below(position)] = 1.0 + rng.float()
+    places = rng.between(1, 3)
+    for edit example in examples {
+      mix = math.dot(weights, example.measurements[..position])
+      example.measurements[position] = if is_rounded { mix.round_to(places) } else { mix }
+    }
+  }
+
+  Study { examples, independent }
+}
+
+fn Study.independent_part(self, measurements: [F64]) -> List<F64> {
+  @independent.map(position => measurements[position])
+}
+
+fn keeping_all() -> Options<Text> { Options { selection: :keep_all } }
+
+test "a fit answers as if exact repeats had never been taken, and keeps all the rest" (seed: u32) {
+  var rng = random.new(seed)
+  study = Study.new(edit rng)
+  model = fit(study.examples, keeping_all())
+  plain = fit(
+    study.examples.map(example => Example {
+      ..example,
+      measurements: study.independent_part(example.measurements),
+    }),
+    keeping_all(),
+  )
+
+  specimen = study.examples[0].measurements.map(value => value + 0.01 * rng.normal())
+  expect model.classify(specimen) == plain.classify(study.independent_part(specimen))
+  expect model.kept() == study.independent
+  for at, class in model.classes {
+    expect class.distance_limit == plain.classes[at].distance_limit
+  }
+}
+
+test "the units don't change which repeats are dropped" (seed: u32) {
+  var rng = random.new(seed), study = Study.new(edit rng)
+  for position in 0..study.examples[0].measurements.size {
+    (zero, unit) = ((10.0).pow(7.0 * rng.float()), (10.0).pow(400.0 * rng.float() - 200.0))
+    for edit example in study.examples {
+      example.measurements[position] = (example.measurements[position] - zero) * unit
+    }
+  }
+
+  expect fit(study.examples, keeping_all()).kept() == study.independent
 }
