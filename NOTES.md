@@ -7,11 +7,6 @@
 - **How much of the fit has to exclude an example?** Here all of it does, including the choice of
   measurements and of sharing. That costs one whole fit for each example. Even the priors leave it
   out, so two equal classes that nothing tells apart score 0%, and not 50%, unless priors are given.
-- **Should `keep_all` drop a measurement that others determine exactly, such as a total?** Here it's
-  kept, so a specimen whose total is off is unfamiliar. But unless the fit is linear or shrunk,
-  rounding then decides that specimen's probabilities, and its label if there's no limit. The total
-  also widens a coverage limit, and counts against a class that's over 40,000 times as wide as
-  another.
 - **Should examples be refused if their sizes differ too much for floating point?** Here they aren't.
   A class's spread counts as none below 1e-10 of that of all the examples. And a class that lies a
   million spreads away in two measurements makes one look like a repeat, so it's dropped.
@@ -27,7 +22,8 @@
 4. A specimen is unfamiliar exactly when it lies beyond every class's own limit. One exactly at a
    limit is familiar.
 5. Class probabilities are between 0 and 1 and add up to 1, however small or flat a class is.
-6. A measurement that was dropped never changes an answer.
+6. A measurement that was dropped never changes an answer, and the units that I measure in don't
+   change what's dropped.
 7. The units that I measure in don't change an answer.
 
 ## Other rules
@@ -50,11 +46,16 @@
   within a hundredth of the narrowest class that varies.
 - A measurement that's the same in every example is always dropped. Of two that repeat each other,
   the stepwise search keeps the earlier one.
+- An exact repeat is a constant plus multiples of earlier kept measurements, so a product or a ratio
+  isn't one. It may be off by a trillionth of each measurement's spread, plus 1e-15 of its largest
+  value, but never by more than a thousandth of its own spread. So one that was worked out from far
+  larger numbers, which aren't among those kept, can count as rounded separately.
+- Examples with the same measurements count as one distinct example, whatever their labels.
 - The default fit keeps every measurement that a linear one would.
 - The search drops a measurement that helps only a little, even if many such would help together. It
   can keep a yes-or-no measurement whose few yeses happen to fall in one class.
 - If no measurement helps, none is kept, and the priors and costs decide.
-- Examples of a single class can be fitted. That model keeps every measurement that varies.
+- Examples of a single class can be fitted. That model keeps what `keep_all` would.
 - A confusion table is refused if leaving out a fold would leave no class with two examples.
 - Axes only show differences between centers, so classes that differ only in spread have none.
 - If an axis's largest weights tie, the earlier one is positive. Reversing a measurement's scale may

@@ -15,6 +15,7 @@ import ./numeric/blending
 import ./numeric/directions
 import ./numeric/matrix { Cholesky, Symmetric }
 import ./numeric/prediction
+import ./numeric/repeats
 import ./numeric/sample { Group, Sample }
 import ./numeric/scale { Scale }
 import ./numeric/stepwise

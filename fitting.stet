@@ -140,7 +140,9 @@ fn choose_measurements<Label: Key + Copy + Owned>(
   varying = varying_measurements(examples)
 
   // A lone class has nothing to be told apart from, and needs its measurements to spot strangers.
-  if options.selection is :keep_all or members.size == 1 { return varying }
+  if options.selection is :keep_all or members.size == 1 {
+    return without_repeats(examples, varying)
+  }
 
   spreads_may_differ =
     options.blends.any(blend => blend.sharing is :borrow(_) and blend.shrinkage < 1.0)
@@ -155,6 +157,21 @@ fn varying_measurements<Label: Key + Copy + Owned>(examples: [Example<Label>]) -
   }
 
   variables
+}
+
+// Every class is flat in the direction of an exact repeat, so rounding would decide the distances
+// of a specimen whose repeat is a little off.
+fn without_repeats<Label: Key + Copy + Owned>(
+  examples: [Example<Label>],
+  variables: [Variable],
+) -> List<Variable> {
+  columns = variables.map(variable => {
+    scale = variable.scale
+    values = examples.map(example => scale.standardize(example.measurements[variable.position]))
+    repeats.Column { rounding: scale.rounding(values), values }
+  })
+
+  repeats.independent(columns).map(at => variables[at])
 }
 
 // The variance floor mustn't be swamped by a wide class's rounding errors, or swamp a narrow

@@ -12,7 +12,8 @@ pub data Options<Label: Key + Copy + Owned> {
   selection: Selection = :stepwise,
 }
 
-// Even `keep_all` drops a measurement that's the same in every example.
+// Even `keep_all` drops a measurement that's the same in every example, or that earlier ones
+// determine exactly, such as a total or a copy in other units.
 pub type Selection = stepwise | keep_all
 
 pub const linear: Blend = Blend { sharing: :pooled }

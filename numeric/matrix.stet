@@ -142,3 +142,25 @@ pub fn difference(a: [F64], b: [F64]) -> List<F64> {
 
   List.filled_by(a.size, at => a[at] - b[at])
 }
+
+// Takes `weight` times `other` from a vector.
+pub fn subtract(edit vector: [F64], weight: F64, other: [F64]) {
+  require vector.size == other.size
+
+  for at, value in other { vector[at] -= weight * value }
+}
+
+// In a running sum, the rounding errors of repeated values add up until they pass the variance
+// floor. Adding halves keeps them small.
+pub fn pairwise_dot(a: [F64], b: [F64]) -> F64 {
+  require a.size == b.size
+
+  claim terminates
+
+  if a.size <= 256 { return math.dot(a, b) }
+
+  half = a.size / 2
+
+  // allow(deep-input): each call halves the size.
+  pairwise_dot(a[..half], b[..half]) + pairwise_dot(a[half..], b[half..])
+}

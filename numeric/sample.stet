@@ -1,7 +1,7 @@
 // The examples in standard units, grouped by class, with each group's center and scatter.
 
 import math
-import ./matrix { Symmetric }
+import ./matrix { Symmetric, pairwise_dot }
 
 // The examples of one class. Its scatter is the sum of the products of offsets from its center.
 pub type Group {
@@ -23,21 +23,6 @@ pub fn Group.new(take points: List<List<F64>>) -> Group {
 
   scatter = Symmetric.filled_by(center.size, (a, b) => pairwise_dot(offsets[a], offsets[b]))
   Group { points, center, scatter }
-}
-
-// In a running sum, the rounding errors of repeated values add up until they pass the variance
-// floor. Adding halves keeps them small.
-fn pairwise_dot(a: [F64], b: [F64]) -> F64 {
-  require a.size == b.size
-
-  claim terminates
-
-  if a.size <= 256 { return math.dot(a, b) }
-
-  half = a.size / 2
-
-  // allow(deep-input): each call halves the size.
-  pairwise_dot(a[..half], b[..half]) + pairwise_dot(a[half..], b[half..])
 }
 
 // The degrees of freedom in its scatter, since one example goes to finding the center.

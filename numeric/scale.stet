@@ -32,3 +32,11 @@ pub fn Scale.restore(self, position: F64) -> F64 {
 
 // Converts a length, such as a standard deviation, back to the user's units.
 pub fn Scale.restore_length(self, length: F64) -> F64 { (length * @deviation).ldexp(@exponent) }
+
+// Returns how far rounding may have moved any of these values, which are in standard units. It
+// allows for nine roundings at the size of the largest, and for a trillionth of the spread, since
+// the values may have been larger in some earlier units.
+pub fn Scale.rounding(self, positions: [F64]) -> F64 {
+  largest = positions.map(position => (position + @mean / @deviation).abs()).max() else 0.0
+  1e-15 * largest + 1e-12
+}

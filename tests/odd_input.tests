@@ -102,26 +102,32 @@ test "many collinear measurements get sound answers" {
   expect_sound_answers(examples, options, [1.0; 60])
 }
 
-// Thirty measurements that are all mixes of the same two quantities.
-fn mixed(quantities: [F64; 2]) -> List<F64> {
-  List.filled_by(30, at => F64(at).cos() * quantities[0] + F64(at).sin() * quantities[1])
+// Thirty measurements that are all mixes of the same two quantities. If they're rounded, to about
+// nine digits, none is an exact repeat, and so all are kept.
+fn mixed(quantities: [F64; 2], is_rounded: Bool) -> List<F64> {
+  List.filled_by(30, at => {
+    mix = F64(at).cos() * quantities[0] + F64(at).sin() * quantities[1]
+    if is_rounded { F64.from_bits(mix.bits() & ~0x3f_ffff) } else { mix }
+  })
 }
 
 test "repeated measurements don't change the answers for a rare class that's far wider" {
   set_time_limit(120s)
   var rng = random.new(1)
+  is_rounded = each(false, true)
   plain = cloud(edit rng, "common", 100_000, [0.0; 2], [1.0; 2])
     + cloud(edit rng, "rare", 32, [0.0; 2], [1e3; 2])
   repeated = plain.map(example => Example {
     ..example,
-    measurements: mixed([example.measurements[0], example.measurements[1]]),
+    measurements: mixed([example.measurements[0], example.measurements[1]], is_rounded),
   })
 
   options = Options<Text> { blends: [quadratic], selection: :keep_all }
   (of_plain, of_repeated) = (fit(plain, options), fit(repeated, options))
+  expect of_repeated.kept().size == if is_rounded { 30 } else { 2 }
   for specimen in [[500.0, -800.0], [5.0, 4.6], [1.0, 0.0]] {
     expected = of_plain.classify(specimen).assessments
-    for at, actual in of_repeated.classify(mixed(specimen)).assessments {
+    for at, actual in of_repeated.classify(mixed(specimen, is_rounded)).assessments {
       expect (actual.distance / expected[at].distance).is_near(1.0, 1e-4)
       expect actual.probability.is_near(expected[at].probability, 0.01)
     }
@@ -130,16 +136,17 @@ test "repeated measurements don't change the answers for a rare class that's far
 
 test "repeated measurements don't change the distances when no one floor suits both classes" {
   var rng = random.new(1)
-  width = each(1e5, 1e7, 1e9)
+  (width, is_rounded) = (each(1e5, 1e7, 1e9), each(false, true))
   plain = cloud(edit rng, "narrow", 40, [0.0; 2], [1.0; 2])
     + cloud(edit rng, "wide", 40, [0.0; 2], [width; 2])
   repeated = plain.map(example => Example {
     ..example,
-    measurements: mixed([example.measurements[0], example.measurements[1]]),
+    measurements: mixed([example.measurements[0], example.measurements[1]], is_rounded),
   })
 
   options = Options<Text> { blends: [quadratic], selection: :keep_all }
   (of_plain, of_repeated) = (fit(plain, options), fit(repeated, options))
+  expect of_repeated.kept().size == if is_rounded { 30 } else { 2 }
   for at, example in plain {
     (expected, actual) =
       (of_plain.classify(example.measurements), of_repeated.classify(repeated[at].measurements))

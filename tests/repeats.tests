@@ -32,10 +32,67 @@ test "a lone class drops a total too" {
   expect model.kept() == [0, 1]
 }
 
+fn kept_of(rows: [List<F64>]) -> List<Int> {
+  fit(rows.map(row => Example<Text> { label: "a", measurements: row })).kept()
+}
+
+test "a repeat is only dropped if the distinct examples outnumber the measurements that vary" {
+  three: List<List<F64>> = [[0.0, 2.0, 7.0, 2.0], [2.0, 1.0, 7.0, 3.0], [3.0, 4.0, 7.0, 7.0]]
+  expect kept_of(three) == [0, 1, 3]
+  expect kept_of(three + three + [[-0.0, 2.0, 7.0, 2.0]]) == [0, 1, 3]
+  expect kept_of(three + three + [[4.0, 2.0, 7.0, 6.0]]) == [0, 1]
+}
+
+test "a total stays if it's off in just one of many examples" {
+  var rows: List<List<F64>> = List.filled_by(100_000, at => {
+    (x, y) = (F64(at % 7) / 10.0, F64(at % 3) / 10.0)
+    [x, y, x + y]
+  })
+
+  expect kept_of(rows) == [0, 1]
+  rows[77][2] += 1e-10
+  expect kept_of(rows) == [0, 1, 2]
+}
+
+test "a total that was rounded separately stays" {
+  var rng = random.new(1)
+  places = each(0, 2, 6, 9)
+  expect kept_of(List.filled_by(20, _ => {
+    (x, y) = (10.0 * rng.float(), 10.0 * rng.float())
+    [x.round_to(places), y.round_to(places), (x + y).round_to(places)]
+  })) == [0, 1, 2]
+}
+
+test "a repeat of a repeat is dropped too" {
+  var rng = random.new(each(0..20))
+  expect kept_of(List.filled_by(9, _ => {
+    (x, y) = (rng.normal(), rng.normal())
+    kelvin = x + y + 273.15
+    [x, y, x + y, kelvin, (kelvin - 273.15) * 1.8]
+  })) == [0, 1]
+}
+
+test "a small difference of large measurements is a repeat of them" {
+  // These are a start, an end and a duration in seconds.
+  var rng = random.new(1)
+  expect kept_of(List.filled_by(50, _ => {
+    (start, duration) = (1.8e9 + 3e7 * rng.float(), rng.float())
+    [start, start + duration, duration]
+  })) == [0, 1]
+}
+
+test "a measurement that varies only in its last digits repeats nothing, and excuses no other" {
+  var rng = random.new(1)
+  expect kept_of(List.filled_by(50, _ => {
+    value = rng.normal()
+    [1e16 + 2.0 * value, value]
+  })) == [0, 1]
+}
+
 // `independent` has the positions of the measurements that no earlier ones determine.
 type Study { examples: List<Example<Text>>, independent: List<Int> }
 
-// One to three classes. Each measurement is new, or a mix of earlier ones that may be rounded.
+// One to three classes. Each measurement is new, or a mix of independent ones, maybe rounded.
 fn Study.new(edit rng: random.Rng) -> Study {
   (count, gap) = (rng.between(2, 8), (10.0).pow(3.0 * rng.float()))
   var examples = List<Example<Text>>(), independent: List<Int> = [0]
@@ -46,15 +103,22 @@ fn Study.new(edit rng: random.Rng) -> Study {
 
   for position in 1..count {
     (is_mix, is_rounded) = (rng.chance(0.6), rng.chance(0.3))
+    var weights = List.filled(position, 0.0)
+    for at in independent {
+      weights[at] = if rng.chance(0.5) { 0.0 } else { rng.normal() }
+    }
+
+    weights[independent[rng.below(independent.size)]] = 1.0 + rng.float()
     if not is_mix or is_rounded { independent.push(position) }
     if not is_mix { continue }
 
-    var weights = List.filled_by(position, _ => if rng.chance(0.5) { 0.0 } else { rng.normal() })
-    weights[rng.below(position)] = 1.0 + rng.float()
     places = rng.between(1, 3)
     for edit example in examples {
       mix = math.dot(weights, example.measurements[..position])
-      example.measurements[position] = if is_rounded { mix.round_to(places) } else { mix }
+
+      // Without the error, rounding a mix of rounded values could leave an exact copy of one.
+      rounded = (mix + rng.normal() / (10.0).powi(places)).round_to(places)
+      example.measurements[position] = if is_rounded { rounded } else { mix }
     }
   }
 

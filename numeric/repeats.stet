@@ -1,0 +1,67 @@
+// Finds the measurements that aren't just a constant plus multiples of earlier ones.
+//
+// This works on the examples themselves. A covariance has only half of their digits, so it can't
+// tell an exact total from one that was rounded separately.
+
+import math
+import ./matrix
+
+// One measurement of every example in standard units, and how far rounding may have moved a value.
+pub data Column { values: List<F64>, rounding: F64 }
+
+// Values that have lost nearly all their digits could excuse any misfit, so this is the most that's
+// put down to rounding, in standard units.
+const max_rounding = 1e-3
+
+// Returns the positions of the columns that earlier kept ones don't determine, in rising order.
+pub fn independent(take columns: List<Column>) -> List<Int> {
+  count = columns.size
+
+  // With so few examples, any column could be fitted exactly.
+  if not has_more_distinct_examples(columns) { return List.filled_by(count, at => at) }
+
+  var kept = List<Int>(), earlier = List<Remainder>()
+  for at, column in take columns {
+    remainder = Remainder.of(column, earlier)
+    if remainder.is_only_rounding() { continue }
+    kept.push(at)
+    earlier.push(remainder)
+  }
+
+  kept
+}
+
+// Says whether the distinct examples outnumber the columns.
+fn has_more_distinct_examples(columns: [Column]) -> Bool {
+  first = columns.first() else return true
+  var distinct = List<Int>()
+  for at in 0..first.values.size {
+    if distinct.any(seen => columns.all(each => each.values[seen] == each.values[at])) { continue }
+    distinct.push(at)
+    if distinct.size > columns.size { return true }
+  }
+
+  false
+}
+
+// What's left of a column when the kept ones have predicted all they can. It's a weighted sum of
+// columns, so `roundings` has how much rounding each of those brings to it, with its weight's sign.
+type Remainder { values: List<F64>, squared_length: F64, roundings: List<F64> }
+
+// This is the modified Gram-Schmidt method.
+fn Remainder.of(take column: Column, earlier: [Remainder]) -> Remainder {
+  var values = column.values, roundings = List.filled(earlier.size, 0.0)
+  for other in earlier {
+    weight = matrix.pairwise_dot(values, other.values) / other.squared_length
+    matrix.subtract(edit values, weight, other.values)
+    matrix.subtract(edit roundings[..other.roundings.size], weight, other.roundings)
+  }
+
+  roundings.push(column.rounding)
+  Remainder { squared_length: matrix.pairwise_dot(values, values), values, roundings }
+}
+
+fn Remainder.is_only_rounding(self) -> Bool {
+  allowed = min(math.sum_of(@roundings, rounding => rounding.abs()), max_rounding)
+  @values.all(value => value.abs() <= allowed)
+}
