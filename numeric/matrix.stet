@@ -137,6 +137,60 @@ pub fn Cholesky.log_determinant(self) -> F64 {
   2.0 * math.sum_of(@rows, row => row[row.size - 1].ln())
 }
 
+// The factor of a covariance plus the outer products of some vectors. Adding those up would round
+// the covariance away if they were far longer, so they're reflected into its factor instead, by
+// Householder's method.
+pub type SumFactor {
+  base: Cholesky,
+  pub readonly sum: Cholesky,
+  // What was left of each variable's entries in the vectors, which sets that variable's reflection.
+  leftovers: List<List<F64>>,
+}
+
+pub fn SumFactor.empty() -> SumFactor {
+  SumFactor { base: Cholesky.empty(), sum: Cholesky.empty(), leftovers: [] }
+}
+
+// Adds a variable, given its part of the covariance and its entry in each vector.
+pub fn SumFactor.add_variable(
+  edit self,
+  covariances: [F64],
+  variance: F64,
+  take entries: List<F64>,
+) {
+  @base.add_variable(covariances, variance)
+  last = covariances.size
+  var row = copy @base.rows[last]
+  @reflect(edit row[..last], edit entries)
+  row[last] = (row[last] * row[last] + math.dot(entries, entries)).sqrt()
+  @sum.rows.push(row)
+  @leftovers.push(entries)
+}
+
+// Returns the part of another variable's variance in the sum that the earlier ones can't predict.
+pub fn SumFactor.unexplained_variance(
+  self,
+  take covariances: List<F64>,
+  variance: F64,
+  take entries: List<F64>,
+) -> F64 {
+  @base.whiten(edit covariances)
+  in_base = variance_left(variance, covariances)
+  @reflect(edit covariances, edit entries)
+  in_base + math.dot(entries, entries)
+}
+
+// Turns a row of the covariance's factor into one of the sum's, and leaves the unpredicted part of
+// the variable's entries.
+fn SumFactor.reflect(self, edit row: [F64], edit entries: [F64]) {
+  for at, leftover in @leftovers {
+    (before, after) = (@base.rows[at][at], @sum.rows[at][at])
+    reflected = (before * row[at] + math.dot(leftover, entries)) / after
+    subtract(edit entries, (row[at] + reflected) / (before + after), leftover)
+    row[at] = reflected
+  }
+}
+
 pub fn difference(a: [F64], b: [F64]) -> List<F64> {
   require a.size == b.size
 
