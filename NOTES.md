@@ -7,9 +7,6 @@
 - **How much of the fit has to exclude an example?** Here all of it does, including the choice of
   measurements and of sharing. That costs one whole fit for each example. Even the priors leave it
   out, so two equal classes that nothing tells apart score 0%, and not 50%, unless priors are given.
-- **Should examples be refused if their sizes differ too much for floating point?** Here they aren't.
-  A class's spread counts as none below 1e-10 of that of all the examples. And a class that lies a
-  million spreads away in two measurements makes one look like a repeat, so it's dropped.
 - **May rounding settle the ties that are left?** Rule 7 can still fail for two axes that separate
   equally well, which may swap or turn, for a specimen that's at the limit to the last bit, and for
   labels whose expected costs tie by coincidence. Treating nearly equal costs as tied would mend the

@@ -95,7 +95,11 @@ fn estimate<Label: Key + Copy + Owned>(
 
   members = members_by_label(examples)
   chosen = choose_measurements(examples, members, options)
-  (variables, sample) = with_room_for_every_class(examples, members, chosen)
+
+  // The variance floor mustn't be swamped by a wide class's rounding errors, or swamp a narrow
+  // class's spread. Changing a measurement's unit avoids both, and leaves the classes with the same
+  // floor wherever that's possible, so that collinear measurements favor none of them.
+  (variables, sample) = rescaled(examples, members, chosen, (plain, at) => plain.unit_factor(at))
   blend = blending.choose(options.blends, sample)
   labels = members.keys()
   log_priors = options.priors.logs(members)
@@ -146,7 +150,8 @@ fn choose_measurements<Label: Key + Copy + Owned>(
 
   spreads_may_differ =
     options.blends.any(blend => blend.sharing is :borrow(_) and blend.shrinkage < 1.0)
-  stepwise.select(sample_of(examples, members, varying), spreads_may_differ).map(at => varying[at])
+  (_, sample) = rescaled(examples, members, varying, stepwise.unit_factor)
+  stepwise.select(sample, spreads_may_differ).map(at => varying[at])
 }
 
 fn varying_measurements<Label: Key + Copy + Owned>(examples: [Example<Label>]) -> List<Variable> {
@@ -174,21 +179,20 @@ fn without_repeats<Label: Key + Copy + Owned>(
   repeats.independent(columns).map(at => variables[at])
 }
 
-// The variance floor mustn't be swamped by a wide class's rounding errors, or swamp a narrow
-// class's spread. Changing a measurement's unit avoids both, and leaves the classes with the same
-// floor wherever that's possible, so that collinear measurements favor none of them.
-fn with_room_for_every_class<Label: Key + Copy + Owned>(
+// Multiplies each variable's unit by a factor, and returns the sample in those units.
+fn rescaled<Label: Key + Copy + Owned>(
   examples: [Example<Label>],
   members: Map<Label, List<Int>>,
   take variables: List<Variable>,
+  unit_factor: fn(Sample, Int) -> F64,
 ) -> (List<Variable>, Sample) {
   sample = sample_of(examples, members, variables)
-  factors = List.filled_by(variables.size, at => sample.unit_factor(at))
+  factors = List.filled_by(variables.size, at => unit_factor(sample, at))
   if factors.all(factor => factor == 1.0) { return (variables, sample) }
 
   for at, factor in factors { variables[at].scale.multiply_unit(factor) }
-  rescaled = sample_of(examples, members, variables)
-  (variables, rescaled)
+  in_new_units = sample_of(examples, members, variables)
+  (variables, in_new_units)
 }
 
 fn sample_of<Label: Key + Copy + Owned>(

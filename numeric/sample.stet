@@ -33,8 +33,9 @@ pub type Sample {
   pub readonly size: Int,
   // The covariance within the groups, if they all have the same one.
   pub readonly pooled: Symmetric,
-  // The same with the scatter between the groups' centers added, and with the same divisor.
-  pub readonly total: Symmetric,
+  // For each variable, how far each group's center is from the mean. They're weighted so that their
+  // products add up to the scatter between the centers, with the same divisor as `pooled`.
+  pub readonly between: List<List<F64>>,
 }
 
 pub fn Sample.new(take groups: List<Group>) -> Sample {
@@ -47,19 +48,12 @@ pub fn Sample.new(take groups: List<Group>) -> Sample {
     math.sum_of(groups, group => group.scatter.at(a, b)) / freedom
   })
 
-  mean = List.filled_by(dimensions, at => {
-    math.sum_of(groups, group => F64(group.points.size) * group.center[at]) / F64(size)
+  between = List.filled_by(dimensions, at => {
+    mean = math.sum_of(groups, group => F64(group.points.size) * group.center[at]) / F64(size)
+    groups.map(group => (F64(group.points.size) / freedom).sqrt() * (group.center[at] - mean))
   })
 
-  total = Symmetric.filled_by(dimensions, (a, b) => {
-    between = math.sum_of(groups, group => {
-      F64(group.points.size) * (group.center[a] - mean[a]) * (group.center[b] - mean[b])
-    })
-
-    pooled.at(a, b) + between / freedom
-  })
-
-  Sample { groups, size, pooled, total }
+  Sample { groups, size, pooled, between }
 }
 
 pub fn Sample.dimensions(self) -> Size { @pooled.size() }
@@ -86,6 +80,17 @@ pub fn Sample.unit_factor(self, variable: Int) -> F64 {
   }
 
   min(for_widest, for_narrowest)
+}
+
+// Returns the size of the differences in a variable that tell near groups apart. That's its pooled
+// deviation, or if every group is flat, the least gap between two centers.
+pub fn Sample.finest_detail(self, variable: Int) -> F64 {
+  deviation = @pooled.at(variable, variable).sqrt()
+  if deviation >= least_deviation { return deviation }
+
+  centers = @groups.map(group => group.center[variable]).sorted()
+  gaps = List.filled_by(centers.size - 1, at => centers[at + 1] - centers[at])
+  gaps.filter(gap => gap >= least_deviation).min() else panic("a variable varies")
 }
 
 // Returns a variable's kurtosis within the groups that it varies in, each measured by its own

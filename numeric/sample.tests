@@ -5,7 +5,8 @@ test "groups have centers and scatters, which are pooled by their degrees of fre
 
   sample = Sample.new([three, Group.new([[9.0, 9.0]])])
   expect sample.size == 4 and sample.freedom() == 2 and sample.dimensions() == 2
-  expect sample.pooled.at(1, 0) == 1.5 and sample.total.at(0, 0) == 25.0
+  expect sample.pooled.at(1, 0) == 1.5 and sample.pooled.at(0, 0) == 1.0
+  expect math.dot(sample.between[0], sample.between[0]).is_near(24.0, 1e-14)
 }
 
 fn unit_factor_for(deviations: [F64]) -> F64 {
@@ -17,6 +18,12 @@ test "a unit changes only for a very wide or very narrow group, and the narrow o
   expect unit_factor_for([0.0, 1e-11, 2e-4, 4.0]) == 1.0
   expect unit_factor_for([1.0, 40.0]) == 10.0
   expect unit_factor_for([1e-7, 40.0]).is_near(1e-3, 1e-15)
+}
+
+test "the finest detail is the pooled deviation, or else the least gap between flat groups" {
+  flat = [5.0, 0.0, 5.0, 3.0].map(value => Group.new([[value], [value]]))
+  expect Sample.new(flat).finest_detail(0) == 2.0
+  expect Sample.new(flat + [Group.new([[-3.0], [0.0], [3.0]])]).finest_detail(0) == (3.0).sqrt()
 }
 
 test "kurtosis leaves out flat groups, and ignores how wide the others are" {

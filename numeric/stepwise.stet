@@ -5,7 +5,7 @@
 // second search adds Box's M, which sees differences between spreads.
 
 import math
-import ./matrix { Cholesky, Symmetric }
+import ./matrix { Cholesky, SumFactor, Symmetric }
 import ./sample { Sample }
 import ./ties
 
@@ -16,6 +16,15 @@ const least_new_variance = 1e-10
 // Box's M gives each class this many examples' worth of the pooled spread. Without them, a small
 // class would be flat in some direction, which would count as overwhelming evidence.
 const borrowed_examples = 4.0
+
+// The finest detail that's safely above `least_new_variance` and the variance floor.
+const least_detail = 1e-2
+
+// Returns what to multiply a variable's unit by before a search. A far class can make the unit so
+// long that the differences between the other classes would be taken for rounding.
+pub fn unit_factor(sample: Sample, variable: Int) -> F64 {
+  min(sample.finest_detail(variable) / least_detail, 1.0)
+}
 
 // Returns the measurements to keep, in rising order.
 pub fn select(sample: Sample, spreads_may_differ: Bool) -> List<Int> {
@@ -30,20 +39,41 @@ pub fn select(sample: Sample, spreads_may_differ: Bool) -> List<Int> {
 }
 
 // Returns `kept` with every other measurement that isn't a repeat, in rising order.
-fn with_all_but_repeats(total: Symmetric, take kept: List<Int>) -> List<Int> {
-  var factor = Cholesky.of(total.restricted_to(kept))
-  for variable in 0..total.size() {
-    if kept.has(variable) or is_repeat(total, factor, kept, variable) { continue }
-    factor.add_variable(total.entries(variable, kept), total.at(variable, variable))
-    kept.push(variable)
+fn with_all_but_repeats(sample: Sample, kept: [Int]) -> List<Int> {
+  var total = Total.of(sample, kept)
+  for variable in 0..sample.dimensions() {
+    if kept.has(variable) { continue }
+    if total.determinant_ratio(sample, variable) >= least_new_variance {
+      total.add(sample, variable)
+    }
   }
 
-  kept.sorted()
+  total.variables.sorted()
 }
 
-// `factor` is that of the kept part of `total`.
-fn is_repeat(total: Symmetric, factor: Cholesky, kept: [Int], variable: Int) -> Bool {
-  not kept.has(variable) and determinant_ratio(total, factor, kept, variable) < least_new_variance
+// The covariance of some variables within and between the groups together.
+type Total { variables: List<Int>, factor: SumFactor }
+
+fn Total.of(sample: Sample, variables: [Int]) -> Total {
+  var total = Total { variables: [], factor: SumFactor.empty() }
+  for variable in variables { total.add(sample, variable) }
+  total
+}
+
+fn Total.add(edit self, sample: Sample, variable: Int) {
+  (covariances, variance) =
+    (sample.pooled.entries(variable, @variables), sample.pooled.at(variable, variable))
+  @factor.add_variable(covariances, variance, sample.between[variable])
+  @variables.push(variable)
+}
+
+// Returns what its determinant is multiplied by when a variable is added or dropped.
+fn Total.determinant_ratio(self, sample: Sample, variable: Int) -> F64 {
+  if @variables.find(variable) is some(at) { return @factor.sum.inverse_diagonal(at) }
+
+  (covariances, variance) =
+    (sample.pooled.entries(variable, @variables), sample.pooled.at(variable, variable))
+  @factor.unexplained_variance(covariances, variance, sample.between[variable])
 }
 
 // Returns what the determinant of the kept part of a covariance, whose factor is given, is
@@ -53,7 +83,8 @@ fn determinant_ratio(covariance: Symmetric, factor: Cholesky, kept: [Int], varia
   factor.unexplained_variance(covariance.entries(variable, kept), covariance.at(variable, variable))
 }
 
-// Both kinds of evidence are weighted sums of the log determinants of covariances.
+// Both kinds of evidence are weighted sums of the log determinants of covariances. The total one
+// isn't a term, since it has a factor of its own kind. Its weight is the number of examples.
 type Term { weight: F64, covariance: Symmetric }
 
 // `spread_count` is how many different spreads the classes are supposed to have.
@@ -67,22 +98,16 @@ type Criterion {
   required: List<Int>,
 }
 
-type Selection { kept: List<Int>, score: F64, evidence: F64, factors: List<Cholesky> }
+type Selection { kept: List<Int>, score: F64, evidence: F64, total: Total, factors: List<Cholesky> }
 
 fn Criterion.of_centers(sample: Sample) -> Criterion {
-  weight = F64(sample.size)
-  terms: List<Term> = [
-    Term { weight, covariance: sample.total },
-    Term { weight: -weight, covariance: sample.pooled },
-  ]
-
+  terms: List<Term> = [Term { weight: -F64(sample.size), covariance: sample.pooled }]
   surcharges = List.filled(sample.dimensions(), 0.0)
   Criterion { sample, terms, spread_count: 1, surcharges, required: [] }
 }
 
-// Where those two terms are in every criterion.
-const total_term = 0
-const pooled_term = 1
+// Where that term is in every criterion.
+const pooled_term = 0
 
 fn Criterion.of_centers_and_spreads(sample: Sample, take required: List<Int>) -> Criterion {
   var terms = Criterion.of_centers(sample).terms
@@ -113,7 +138,7 @@ fn Criterion.search(self) -> List<Int> {
   var peaks: List<Selection> = [@climb(@required)]
 
   // Starting from all the measurements finds those that only help together.
-  everything = with_all_but_repeats(@sample.total, @required)
+  everything = with_all_but_repeats(@sample, @required)
   if everything.size <= @sample.freedom() { peaks.push(@climb(everything)) }
 
   peaks[ties.first_best(peaks.map(peak => peak.score), @sample.size)].kept
@@ -144,10 +169,12 @@ fn toggled(kept: [Int], variable: Int) -> List<Int> {
 
 fn Criterion.evaluate(self, kept: [Int]) -> Selection {
   factors = @terms.map(term => Cholesky.of(term.covariance.restricted_to(kept)))
-  evidence =
-    math.sum_of_pairs(@terms, factors, (term, factor) => { term.weight * factor.log_determinant() })
+  total = Total.of(@sample, kept)
+  evidence = F64(@sample.size) * total.factor.sum.log_determinant()
+    + math.sum_of_pairs(@terms, factors, (term, factor) => term.weight * factor.log_determinant())
 
-  Selection { kept, score: evidence - @price(kept.size) - @surcharge(kept), evidence, factors }
+  score = evidence - @price(kept.size) - @surcharge(kept)
+  Selection { kept, score, evidence, total, factors }
 }
 
 // Returns the score after adding or dropping each measurement, without factoring anything again.
@@ -155,13 +182,14 @@ fn Criterion.evaluate(self, kept: [Int]) -> Selection {
 fn Criterion.scores_after_a_step(self, from: Selection) -> List<F64> {
   List.filled_by(@sample.dimensions(), variable => {
     if @required.has(variable) { return -F64.infinity() }
-    if is_repeat(@sample.total, from.factors[total_term], from.kept, variable) {
-      return -F64.infinity()
-    }
 
-    change = math.sum_of_pairs(@terms, from.factors, (term, factor) => {
-      term.weight * determinant_ratio(term.covariance, factor, from.kept, variable).ln()
-    })
+    of_total = from.total.determinant_ratio(@sample, variable)
+    if not from.kept.has(variable) and of_total < least_new_variance { return -F64.infinity() }
+
+    change = F64(@sample.size) * of_total.ln()
+      + math.sum_of_pairs(@terms, from.factors, (term, factor) => {
+        term.weight * determinant_ratio(term.covariance, factor, from.kept, variable).ln()
+      })
 
     kept = toggled(from.kept, variable)
     from.evidence + change - @price(kept.size) - @surcharge(kept)

@@ -18,12 +18,24 @@ fn three_near_one_far(far: F64) -> List<Example<Text>> {
 }
 
 test "the measurement that tells two near classes apart is kept beside a far one" {
-  examples = three_near_one_far(1e7)
+  examples = three_near_one_far(each(1e7, 1e10))
   options = Options<Text> { selection: each(Selection.all) }
   model = fit(examples, options)
   expect model.kept() == [0, 1]
   expect model.classify([0.0, 10.0]).decision == :label("c")
   expect cross_validate(examples, options).accuracy() == 1.0
+}
+
+test "a measurement that's constant within each class is kept beside a far one" {
+  var examples = three_near_one_far(1e7)
+  for at, edit example in examples { example.measurements[1] -= F64(at % 3 - 1) }
+  expect fit(examples).kept() == [0, 1]
+  expect cross_validate(examples).accuracy() == 1.0
+}
+
+test "a class that's too far for floating point isn't refused" {
+  examples = three_near_one_far(each(1e12, 1e18, 1e300))
+  expect cross_validate(examples).count("d", :label("d")) == 9
 }
 
 // Each class after the first differs from it in just one measurement. All the measurements share
