@@ -99,7 +99,10 @@ fn estimate<Label: Key + Copy + Owned>(
   // The variance floor mustn't be swamped by a wide class's rounding errors, or swamp a narrow
   // class's spread. Changing a measurement's unit avoids both, and leaves the classes with the same
   // floor wherever that's possible, so that collinear measurements favor none of them.
-  (variables, sample) = rescaled(examples, members, chosen, (plain, at) => plain.unit_factor(at))
+  (variables, sample) = rescaled(examples, members, chosen, plain => {
+    List.filled_by(plain.dimensions(), at => plain.unit_factor(at))
+  })
+
   blend = blending.choose(options.blends, sample)
   labels = members.keys()
   log_priors = options.priors.logs(members)
@@ -150,7 +153,7 @@ fn choose_measurements<Label: Key + Copy + Owned>(
 
   spreads_may_differ =
     options.blends.any(blend => blend.sharing is :borrow(_) and blend.shrinkage < 1.0)
-  (_, sample) = rescaled(examples, members, varying, stepwise.unit_factor)
+  (_, sample) = rescaled(examples, members, varying, stepwise.unit_factors)
   stepwise.select(sample, spreads_may_differ).map(at => varying[at])
 }
 
@@ -184,10 +187,10 @@ fn rescaled<Label: Key + Copy + Owned>(
   examples: [Example<Label>],
   members: Map<Label, List<Int>>,
   take variables: List<Variable>,
-  unit_factor: fn(Sample, Int) -> F64,
+  unit_factors: fn(Sample) -> List<F64>,
 ) -> (List<Variable>, Sample) {
   sample = sample_of(examples, members, variables)
-  factors = List.filled_by(variables.size, at => unit_factor(sample, at))
+  factors = unit_factors(sample)
   if factors.all(factor => factor == 1.0) { return (variables, sample) }
 
   for at, factor in factors { variables[at].scale.multiply_unit(factor) }

@@ -82,11 +82,15 @@ pub fn Sample.unit_factor(self, variable: Int) -> F64 {
   min(for_widest, for_narrowest)
 }
 
+// Says whether a variable is constant within each group.
+pub fn Sample.is_flat(self, variable: Int) -> Bool {
+  @pooled.at(variable, variable).sqrt() < least_deviation
+}
+
 // Returns the size of the differences in a variable that tell near groups apart. That's its pooled
-// deviation, or if every group is flat, the least gap between two centers.
+// deviation, or if it's flat, the least gap between two centers.
 pub fn Sample.finest_detail(self, variable: Int) -> F64 {
-  deviation = @pooled.at(variable, variable).sqrt()
-  if deviation >= least_deviation { return deviation }
+  if not @is_flat(variable) { return @pooled.at(variable, variable).sqrt() }
 
   centers = @groups.map(group => group.center[variable]).sorted()
   gaps = List.filled_by(centers.size - 1, at => centers[at + 1] - centers[at])

@@ -20,10 +20,16 @@ const borrowed_examples = 4.0
 // The finest detail that's safely above `least_new_variance` and the variance floor.
 const least_detail = 1e-2
 
-// Returns what to multiply a variable's unit by before a search. A far class can make the unit so
-// long that the differences between the other classes would be taken for rounding.
-pub fn unit_factor(sample: Sample, variable: Int) -> F64 {
-  min(sample.finest_detail(variable) / least_detail, 1.0)
+// Returns what to multiply each variable's unit by before a search. A far class can make the unit
+// so long that the differences between the other classes would be taken for rounding.
+pub fn unit_factors(sample: Sample) -> List<F64> {
+  factors =
+    List.filled_by(sample.dimensions(), at => { min(sample.finest_detail(at) / least_detail, 1.0) })
+
+  // The evidence from a flat variable rests on its floor. If others had a lower one, a total and
+  // its other parts would seem to tell more than the flat part itself.
+  least = factors.min() else 1.0
+  List.filled_by(factors.size, at => if sample.is_flat(at) { least } else { factors[at] })
 }
 
 // Returns the measurements to keep, in rising order.

@@ -1,6 +1,6 @@
 // A class that's far from the others doesn't make them be confused.
 
-import discriminant { Example, Options, Selection, cross_validate, fit }
+import discriminant { Example, Options, Selection, cross_validate, fit, linear }
 import math
 import random
 import ./helpers { cloud }
@@ -31,6 +31,15 @@ test "a measurement that's constant within each class is kept beside a far one" 
   for at, edit example in examples { example.measurements[1] -= F64(at % 3 - 1) }
   expect fit(examples).kept() == [0, 1]
   expect cross_validate(examples).accuracy() == 1.0
+}
+
+test "a measurement that's constant within each class isn't swapped for a total and its parts" {
+  var rng = random.new(each(0..10))
+  far = each(1e2, 1e4, 1e8)
+  var examples = cloud(edit rng, "a", 12, [0.0; 4], [0.0, 1.0, 1.0, 1.0])
+    + cloud(edit rng, "b", 12, [far; 4], [0.0, 1.0, 1.0, 1.0])
+  for edit example in examples { example.measurements.push(math.sum(example.measurements)) }
+  expect fit(examples, Options<Text> { blends: [linear] }).kept() == [0]
 }
 
 test "a class that's too far for floating point isn't refused" {
