@@ -162,3 +162,24 @@ test "the units don't change which repeats are dropped" (seed: u32) {
 
   expect fit(study.examples, keeping_all()).kept() == study.independent
 }
+
+test "the stepwise search never keeps a total and all its parts" {
+  var rng = random.new(1)
+  for _ in 0..1_000 {
+    // The last part is constant within each class, and may be tiny beside the others.
+    count = rng.between(2, 3)
+    gaps = List.filled_by(count, _ => (10.0).pow(4.0 * rng.float()))
+    deviations = List.filled_by(count, at => if at == count - 1 { 0.0 } else { 1.0 })
+    var examples = List<Example<Text>>()
+    for class in 0..4 {
+      center = gaps.map(gap => gap * rng.normal())
+      examples += cloud(edit rng, "{class}", 8, center, deviations)
+    }
+
+    for edit example in examples {
+      example.measurements.insert(1, math.sum(example.measurements))
+    }
+
+    expect fit(examples).kept().size <= count
+  }
+}
