@@ -154,7 +154,10 @@ fn choose_measurements<Label: Key + Copy + Owned>(
   spreads_may_differ =
     options.blends.any(blend => blend.sharing is :borrow(_) and blend.shrinkage < 1.0)
   (_, sample) = rescaled(examples, members, varying, stepwise.unit_factors)
-  stepwise.select(sample, spreads_may_differ).map(at => varying[at])
+  selected = stepwise.select(sample, spreads_may_differ).map(at => varying[at])
+
+  // The search can miss a repeat that's tiny beside the measurements that determine it.
+  without_repeats(examples, selected).sorted_by(variable => variable.position)
 }
 
 fn varying_measurements<Label: Key + Copy + Owned>(examples: [Example<Label>]) -> List<Variable> {

@@ -32,7 +32,7 @@ pub fn unit_factors(sample: Sample) -> List<F64> {
   List.filled_by(factors.size, at => if sample.is_flat(at) { least } else { factors[at] })
 }
 
-// Returns the measurements to keep, in rising order.
+// Returns the measurements to keep, starting with those that tell the centers apart.
 pub fn select(sample: Sample, spreads_may_differ: Bool) -> List<Int> {
   if sample.dimensions() == 0 { return [] }
 
@@ -41,7 +41,8 @@ pub fn select(sample: Sample, spreads_may_differ: Bool) -> List<Int> {
 
   // This search charges each measurement for its correlations too, so left to itself it would drop
   // some that tell the centers apart.
-  Criterion.of_centers_and_spreads(sample, required: by_centers).search()
+  all = Criterion.of_centers_and_spreads(sample, required: by_centers).search()
+  by_centers + all.filter(variable => not by_centers.has(variable))
 }
 
 // Returns `kept` with every other measurement that isn't a repeat, in rising order.
