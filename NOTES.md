@@ -1,16 +1,9 @@
 # Notes
 
 ## Open questions
-- **Should a dropped measurement be able to make a specimen unfamiliar?** Here it can't, so users
-  may stop measuring it. But a new kind that differs only in a dropped measurement goes unnoticed,
-  and a model that keeps no measurement finds nothing unfamiliar.
-- **How much of the fit has to exclude an example?** Here all of it does, including the choice of
-  measurements and of sharing. That costs one whole fit for each example. Even the priors leave it
-  out, so two equal classes that nothing tells apart score 0%, and not 50%, unless priors are given.
-- **May rounding settle the ties that are left?** Rule 7 can still fail for two axes that separate
-  equally well, which may swap or turn, for a specimen that's at the limit to the last bit, and for
-  labels whose expected costs tie by coincidence. Treating nearly equal costs as tied would mend the
-  last, but loosen rule 3.
+- **Should a fit be made to shrink where v < p?** Here `[linear]` or `[quadratic]` with `keep_all` is
+  taken as given, since distances weren't to change. Its spread is then flat in some direction, and
+  its limits hold far fewer new specimens than the coverage says. The default blends avoid this.
 
 ## Rules that must always hold
 1. Each of my examples appears exactly once in the confusion table.
@@ -21,12 +14,17 @@
 5. Class probabilities are between 0 and 1 and add up to 1, however small or flat a class is.
 6. A measurement that was dropped never changes an answer, and the units that I measure in don't
    change what's dropped.
-7. The units that I measure in don't change an answer.
+7. The units that I measure in don't change an answer, except that rounding may settle these ties:
+   two axes that separate equally well, a specimen that's at a limit to the last bit, and labels
+   whose expected costs tie by coincidence. Rule 3 stays exact.
 
 ## Other rules
 - Classes are listed in the order in which the examples first show them. A tie in expected cost goes
   to the earlier class.
-- In a model that keeps no measurement, every distance is 0, and so is a coverage's limit.
+- In a model that keeps no measurement, every distance is 0, and so is a coverage's limit. Nothing
+  is unfamiliar to it.
+- A dropped measurement can't make a specimen unfamiliar, so a new kind that differs only in one goes
+  unnoticed.
 - A familiar specimen gets the cheapest label, even if that class is one that it's far from.
 - An unfamiliar specimen still has probabilities. If all its distances overflow, they're the priors.
 - Classes whose densities at a specimen agree to a billionth count as equally dense there, so the
@@ -47,6 +45,9 @@
   isn't one. It may be off by a trillionth of each measurement's spread, plus 1e-15 of its largest
   value, but never by more than a thousandth of its own spread. So one that was worked out from far
   larger numbers, which aren't among those kept, can count as rounded separately.
+- A total that's kept, though it's right to over six digits, still leaves each class flat in its
+  direction. In a quadratic fit, rounding can then decide the probabilities of a specimen whose total
+  is further off.
 - Examples with the same measurements count as one distinct example, whatever their labels.
 - The default fit keeps every measurement that a linear one would.
 - The search drops a measurement that helps only a little, even if many such would help together. It

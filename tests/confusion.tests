@@ -1,4 +1,4 @@
-import discriminant { Cost, Example, Options, cross_validate, fit, linear, quadratic }
+import discriminant { Cost, Decision, Example, Options, cross_validate, fit, linear, quadratic }
 import random
 import ../demo/iris { Species }
 import ./helpers { cloud, on_a_line }
@@ -70,6 +70,22 @@ test "pure noise is sorted no better than by chance" {
   }
 
   expect right / 10.0 < 0.55
+}
+
+test "two equal classes that nothing separates score 0, unless priors are given" {
+  values = List.filled_by(10, at => F64(at + 1))
+  examples = on_a_line("a", values) + on_a_line("b", values)
+  expect cross_validate(examples).accuracy() == 0.0
+  expect cross_validate(examples, Options<Text> { priors: :equal }).accuracy() == 0.5
+}
+
+test "an example has no part in the limit that judges it" {
+  // Without it, a's limit is 3.206 deviations of 2. With one more example, that would be 2.874.
+  examples = on_a_line("a", [8.0, 10.0, 12.0]) + on_a_line("b", [18.0, 20.0, 22.0])
+  (value, decision) = each((3.6, Decision<Text>.label("a")), (3.5, Decision<Text>.unfamiliar))
+  options = Options<Text> { blends: [linear], limit: :coverage(0.95) }
+  confusion = cross_validate(examples + on_a_line("a", [value]), options)
+  expect confusion.judgments[6].decision == decision
 }
 
 test "an example that's alone in its class is counted, even if the options name the class" {
