@@ -1,28 +1,34 @@
 # Notes
 
 ## Open questions
-- **Should a fit be made to shrink where v < p?** Here `[linear]` or `[quadratic]` with `keep_all` is
-  taken as given, since distances weren't to change. Its spread is then flat in some direction, and
-  its limits hold far fewer new specimens than the coverage says. The default blends avoid this.
+None.
 
 ## Rules that must always hold
-1. Each of my examples appears exactly once in the confusion table.
-2. No example has any part in the fit that judges it, and that includes the limits.
+1. Each of my examples, however incomplete, appears exactly once in the confusion table.
+2. No example has any part in the fit that judges it, and that includes the limits. It's judged as a
+   specimen with the same gaps would be.
 3. A specimen that gets a label gets the one with the lowest expected cost.
-4. A specimen is unfamiliar exactly when it lies beyond every class's own limit. One exactly at a
-   limit is familiar.
+4. A specimen is unfamiliar exactly when it lies beyond every limit that its verdict shows. One
+   exactly at a limit is familiar.
 5. Class probabilities are between 0 and 1 and add up to 1, however small or flat a class is.
 6. A measurement that was dropped never changes an answer, and the units that I measure in don't
    change what's dropped.
 7. The units that I measure in don't change an answer, except that rounding may settle these ties:
    two axes that separate equally well, a specimen that's at a limit to the last bit, and labels
    whose expected costs tie by coincidence. Rule 3 stays exact.
+8. A specimen's verdict rests only on the kept measurements that it has. It's what the model's own
+   centers and spreads give with the missing ones struck out.
+9. Where nothing is missing, allowing gaps changes no answer, and takes no longer.
+10. Having a gap is never evidence for a class. A gap doesn't make a class look tighter, or noise look
+    useful, and gaps alone never get a fit or a table refused.
 
 ## Other rules
 - Classes are listed in the order in which the examples first show them. A tie in expected cost goes
   to the earlier class.
-- In a model that keeps no measurement, every distance is 0, and so is a coverage's limit. Nothing
-  is unfamiliar to it.
+- A blend that I name is used as given, even where its spread is flat.
+- For a specimen with no kept measurement, every distance is 0, and so is a coverage's limit. It
+  isn't unfamiliar. That's every specimen, in a model that keeps none.
+- An example with no kept measurement counts toward the priors, but changes no center or spread.
 - A dropped measurement can't make a specimen unfamiliar, so a new kind that differs only in one goes
   unnoticed.
 - A familiar specimen gets the cheapest label, even if that class is one that it's far from.
@@ -39,8 +45,8 @@
 - Even a flat class has a standard deviation. That's a millionth of that of all the examples
   together, or a quarter of a millionth of the widest class's if that's more. But this floor stays
   within a hundredth of the narrowest class that varies.
-- A measurement that's the same in every example is always dropped. Of two that repeat each other,
-  the stepwise search keeps the earlier one.
+- A measurement is always dropped if some class never has it, no class has it twice, or it's the same
+  wherever it was taken. Of two that repeat each other, the stepwise search keeps the earlier one.
 - An exact repeat is a constant plus multiples of earlier kept measurements, so a product or a ratio
   isn't one. It may be off by a trillionth of each measurement's spread, plus 1e-15 of its largest
   value, but never by more than a thousandth of its own spread. So one that was worked out from far
