@@ -153,6 +153,8 @@ pub data Assessment<Label: Key + Copy + Owned> {
   probability: F64,
   // The Mahalanobis distance from the class's center, which is in units of the class's spread.
   distance: F64,
+  // A specimen is unfamiliar if its distance is beyond this limit in every assessment.
+  distance_limit: NonNegative,
   // What it would cost, on average, to give the specimen this label.
   expected_cost: F64,
 } where 0.0 <= probability <= 1.0 and distance >= 0.0 and expected_cost >= 0.0
@@ -163,6 +165,8 @@ pub type Decision<Label: Key + Copy + Owned> = label(Label) | unfamiliar
 pub data Verdict<Label: Key + Copy + Owned> {
   decision: Decision<Label>,
   assessments: List<Assessment<Label>>,
+  // The positions of the measurements that the verdict rests on, in rising order.
+  used: List<Int>,
 }
 
 // Returns 0 for a label that the model has no examples of.
@@ -180,7 +184,13 @@ pub fn Model.classify(self, measurements: [F64]) -> Verdict<Label> fails Specime
 
   claim if succeeds {
     (result.decision is :unfamiliar)
-      == every at, class in @classes { result.assessments[at].distance > class.distance_limit }
+      == every each in result.assessments { each.distance > each.distance_limit }
+  }
+
+  claim if succeeds {
+    result.used == @kept() and every at, class in @classes {
+      identical(result.assessments[at].distance_limit, class.distance_limit)
+    }
   }
 
   claim if succeeds and result.decision is :label(label) { is_cheapest(label, result.assessments) }
@@ -230,7 +240,7 @@ pub proof fn dropped_measurements_are_ignored(model: Model<Int>, a: [F64], b: [F
 
 fn Model.verdict(self, measurements: [F64]) -> Verdict<Label> {
   assessments = @assess(standardize(measurements, @variables))
-  Verdict { decision: decide(assessments, @classes), assessments }
+  Verdict { decision: decide(assessments), assessments, used: @kept() }
 }
 
 spec fn has_expected_costs<Label: Key + Copy + Owned>(
@@ -263,6 +273,7 @@ fn Model.assess(self, point: [F64]) -> List<Assessment<Label>> {
       label: class.label,
       probability: probabilities[at],
       distance: squares[at].sqrt(),
+      distance_limit: class.distance_limit,
       expected_cost: mean_cost(@costs[at], probabilities),
     })
   }
@@ -328,14 +339,10 @@ spec fn is_cheapest<Label: Key + Copy + Owned>(
 }
 
 // A tie goes to the class that comes first.
-fn decide<Label: Key + Copy + Owned>(
-  assessments: [Assessment<Label>],
-  classes: [Class<Label>],
-) -> Decision<Label> {
+fn decide<Label: Key + Copy + Owned>(assessments: [Assessment<Label>]) -> Decision<Label> {
   claim if result is :label(label) { is_cheapest(label, assessments) }
 
-  is_beyond_all = every at, class in classes { assessments[at].distance > class.distance_limit }
-  if is_beyond_all { return :unfamiliar }
+  if assessments.all(each => each.distance > each.distance_limit) { return :unfamiliar }
 
   cheapest = assessments.min_by(each => each.expected_cost) else panic("some class is in range")
   :label(cheapest.label)

@@ -46,6 +46,12 @@ test "linear and quadratic fits show the textbook prediction limits" {
   expect are_near(limits(iris.examples(), options), [limit; 3], 5e-4)
 }
 
+test "a verdict shows each class's limit" {
+  model = fit(unequal_classes(), Options<Text> { blends: [quadratic], limit: :coverage(0.95) })
+  shown = model.classify([19.0]).assessments.map(each => each.distance_limit)
+  expect shown == model.classes.map(class => class.distance_limit)
+}
+
 test "a distance that's given is every class's limit" {
   options = Options<Text> { blends: [linear], limit: :distance(2.5) }
   expect limits(each(equal_classes(), unequal_classes()), options) == [2.5, 2.5]

@@ -1,6 +1,6 @@
 // Every fit drops a measurement that earlier ones determine exactly.
 
-import discriminant { Example, Options, fit, quadratic }
+import discriminant { Example, Options, Verdict, fit, quadratic }
 import math
 import random
 import ./helpers { cloud }
@@ -144,7 +144,8 @@ test "a fit answers as if exact repeats had never been taken, and keeps all the 
   )
 
   specimen = study.examples[0].measurements.map(value => value + 0.01 * rng.normal())
-  expect model.classify(specimen) == plain.classify(study.independent_part(specimen))
+  expected = plain.classify(study.independent_part(specimen))
+  expect model.classify(specimen) == Verdict { ..expected, used: study.independent }
   expect model.kept() == study.independent
   for at, class in model.classes {
     expect class.distance_limit == plain.classes[at].distance_limit

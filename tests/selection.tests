@@ -1,4 +1,4 @@
-import discriminant { Blend, Cost, Example, Options, fit, linear }
+import discriminant { Blend, Cost, Example, Options, Verdict, fit, linear }
 import math
 import random
 import ./helpers { cloud, on_a_line }
@@ -70,7 +70,7 @@ test "a model answers as if the dropped measurements had never been taken" (seed
   var rng = random.new(seed), specimen = [F64.nan(); 9]
   for position in kept { specimen[position] = 3.0 * rng.normal() }
   taken = kept.map(position => specimen[position])
-  expect model.classify(specimen) == narrow.classify(taken)
+  expect model.classify(specimen) == Verdict { ..narrow.classify(taken), used: kept }
   expect model.projection().place(specimen) == narrow.projection().place(taken)
 }
 
