@@ -12,6 +12,7 @@ import math
 import parallel
 import unicode
 import ./numeric/blending
+import ./numeric/density { Density }
 import ./numeric/directions
 import ./numeric/matrix { Cholesky, Symmetric }
 import ./numeric/prediction
@@ -19,7 +20,6 @@ import ./numeric/repeats
 import ./numeric/sample { Group, Sample }
 import ./numeric/scale { Scale }
 import ./numeric/stepwise
-import ./numeric/ties
 
 // A specimen whose class is known. All examples list the same measurements in the same order.
 pub data Example<Label: Key + Copy + Owned> { label: Label, measurements: List<F64> }

@@ -106,22 +106,30 @@ fn estimate<Label: Key + Copy + Owned>(
   blend = blending.choose(options.blends, sample)
   labels = members.keys()
   log_priors = options.priors.logs(members)
+  densities = List.filled_by(labels.size, at => {
+    group = sample.groups[at]
+    Density.new(group.center, blending.covariance(blend, group, sample), log_priors[at])
+  })
+
   Model {
     measurement_count: examples[0].measurements.size,
     classes: List.filled_by(labels.size, at => {
       group = sample.groups[at]
-      limit = options.limit.as_distance(prediction.Basis {
+      basis = prediction.Basis {
         dimensions: variables.size,
         example_count: group.points.size,
         pooled_freedom: examples.size - labels.size,
         shared_fraction: blending.shared_fraction(blend, group),
         shrinkage: blend.shrinkage,
-      })
+      }
 
-      Class.new(labels[at], log_priors[at], limit, group, sample, blend, variables)
+      Class.new(labels[at], densities[at], basis, options.limit, variables)
     }),
     blend,
     variables,
+    densities: Frozen.of(densities),
+    limit: options.limit,
+    allows_gaps: options.allow_gaps,
     costs: options.cost_table(labels),
     pooled: blending.covariance(Blend { ..blend, sharing: :pooled }, sample.groups[0], sample),
   }

@@ -9,12 +9,17 @@ pub type Model<Label: Key + Copy + Owned> {
   pub readonly classes: List<Class<Label>>,
   pub readonly blend: Blend,
   variables: List<Variable>,
+  // Each class's center and spread, in standard units.
+  densities: Frozen<List<Density>>,
+  limit: Limit,
+  allows_gaps: Bool,
   // By decided class, and then by actual class.
   costs: List<List<F64>>,
   // The spread that every class would have in a linear model with the same shrinkage.
   pooled: Symmetric,
 }
   claim @costs.size == @classes.size and every row in @costs { row.size == @classes.size }
+  claim @densities.size == @classes.size
 
 // The model prices each pair of its classes as the options do.
 spec fn Model.has_costs_of(self, options: Options<Label>) -> Bool {
@@ -58,6 +63,17 @@ fn standardize(measurements: [F64], variables: [Variable]) -> List<F64> {
   variables.map(variable => variable.scale.standardize(measurements[variable.position]))
 }
 
+fn has_gap(measurements: [F64], variables: [Variable]) -> Bool {
+  variables.any(variable => measurements[variable.position].is_nan())
+}
+
+// Returns where in `variables` the measurements that were taken are.
+fn taken_among(measurements: [F64], variables: [Variable]) -> List<Int> {
+  List
+    .filled_by(variables.size, at => at)
+    .filter(at => not measurements[variables[at].position].is_nan())
+}
+
 // Returns the positions of the measurements that weren't dropped, in rising order.
 pub fn Model.kept(self) -> List<Int> { @variables.map(variable => variable.position) }
 
@@ -71,48 +87,43 @@ pub type Class<Label: Key + Copy + Owned> {
   pub readonly correlations: List<List<F64>>,
   // How much of its spread is the pooled one, from 0 to 1, before shrinkage.
   pub readonly shared_fraction: F64,
-  // A specimen is unfamiliar if its distance from each class is beyond that class's limit.
+  // A whole specimen is unfamiliar if its distance from each class is beyond that class's limit.
   pub readonly distance_limit: NonNegative,
-  standard_center: List<F64>,
-  spread: Cholesky,
-  log_prior: F64,
-  // The logarithm of the density at the center, apart from a constant.
-  log_peak: F64,
+  basis: prediction.Basis,
 }
 
 fn Class.new(
   take label: Label,
-  log_prior: F64,
-  distance_limit: F64,
-  group: Group,
-  sample: Sample,
-  blend: Blend,
+  shape: Density,
+  basis: prediction.Basis,
+  limit: Limit,
   variables: [Variable],
 ) -> Class<Label> {
   claim result.label == old label
 
   size = variables.size
-  covariance = blending.covariance(blend, group, sample)
-  spread = Cholesky.of(covariance)
   Class {
     label,
-    example_count: group.points.size,
-    prior: log_prior.exp(),
-    center: List.filled_by(size, at => variables[at].scale.restore(group.center[at])),
+    example_count: basis.example_count,
+    prior: shape.prior(),
+    center: List.filled_by(size, at => variables[at].scale.restore(shape.center[at])),
     standard_deviations: List.filled_by(size, at => {
-      variables[at].scale.restore_length(covariance.deviation(at))
+      variables[at].scale.restore_length(shape.covariance.deviation(at))
     }),
     correlations: List.filled_by(
       size,
-      a => List.filled_by(size, b => covariance.correlation(a, b)),
+      a => List.filled_by(size, b => shape.covariance.correlation(a, b)),
     ),
-    shared_fraction: blending.shared_fraction(blend, group),
-    distance_limit,
-    standard_center: group.center,
-    log_prior,
-    log_peak: -spread.log_determinant() / 2.0,
-    spread,
+    shared_fraction: basis.shared_fraction,
+    distance_limit: limit.as_distance(basis),
+    basis,
   }
+}
+
+// Returns the limit for a specimen that has `count` of the kept measurements.
+fn Class.limit_for(self, count: Size, limit: Limit) -> F64 {
+  if count == @basis.dimensions { return @distance_limit }
+  limit.as_distance(prediction.Basis { ..@basis, dimensions: count })
 }
 
 // Only `Projection.place` fails with `too_far_to_place`.
@@ -131,17 +142,31 @@ pub SpecimenError is Shown {
   }
 }
 
-// A specimen needs a place for every measurement, and a finite value for each that was kept.
-spec fn is_usable(measurements: [F64], measurement_count: Int, kept: [Int]) -> Bool {
+// A specimen needs a place for every measurement, and each that was kept is finite or an allowed
+// gap.
+spec fn is_usable(
+  measurements: [F64],
+  measurement_count: Int,
+  kept: [Int],
+  allows_gaps: Bool,
+) -> Bool {
   measurements.size == measurement_count and every position in kept {
-    measurements.get(position) is some(value) and value.is_finite()
+    measurements.get(position) is some(value)
+      and (value.is_finite() or allows_gaps and value.is_nan())
   }
 }
 
-fn check_specimen(measurements: [F64], expected: Size, variables: [Variable]) fails SpecimenError {
+fn is_refused(value: F64, allows_gaps: Bool) -> Bool {
+  not value.is_finite() and not (allows_gaps and value.is_nan())
+}
+
+fn check_specimen(measurements: [F64], expected: Size, variables: [Variable], allows_gaps: Bool)
+    fails SpecimenError {
   if measurements.size != expected { fail :wrong_count(expected, measurements.size) }
   for variable in variables {
-    if not measurements[variable.position].is_finite() { fail :not_finite(variable.position) }
+    if is_refused(measurements[variable.position], allows_gaps) {
+      fail :not_finite(variable.position)
+    }
   }
 }
 
@@ -175,6 +200,7 @@ pub fn Verdict.probability(self, label: Label) -> F64 {
 }
 
 // Takes all the measurements that the examples had. One that was dropped may be anything, even NaN.
+// If the fit allowed gaps, a kept one may be NaN too, and the specimen is judged on the others.
 pub fn Model.classify(self, measurements: [F64]) -> Verdict<Label> fails SpecimenError {
   // Every class is assessed.
   claim if succeeds {
@@ -188,9 +214,7 @@ pub fn Model.classify(self, measurements: [F64]) -> Verdict<Label> fails Specime
   }
 
   claim if succeeds {
-    result.used == @kept() and every at, class in @classes {
-      identical(result.assessments[at].distance_limit, class.distance_limit)
-    }
+    result.used == @kept().filter(position => not measurements[position].is_nan())
   }
 
   claim if succeeds and result.decision is :label(label) { is_cheapest(label, result.assessments) }
@@ -199,7 +223,7 @@ pub fn Model.classify(self, measurements: [F64]) -> Verdict<Label> fails Specime
   claim if succeeds { has_expected_costs(result.assessments, @costs) }
 
   // No usable specimen is turned away, and no missing value is passed off as a measurement.
-  claim succeeds == is_usable(measurements, @measurement_count, @kept())
+  claim succeeds == is_usable(measurements, @measurement_count, @kept(), @allows_gaps)
 
   // Nobody is given a label that the model has no class for.
   claim if succeeds and result.decision is :label(label) {
@@ -209,7 +233,7 @@ pub fn Model.classify(self, measurements: [F64]) -> Verdict<Label> fails Specime
   // `cross_validate` is proved to use this same verdict.
   claim if succeeds { identical(result, @verdict(measurements)) }
 
-  check_specimen(measurements, @measurement_count, @variables)
+  check_specimen(measurements, @measurement_count, @variables, @allows_gaps)
   @verdict(measurements)
 }
 
@@ -239,8 +263,17 @@ pub proof fn dropped_measurements_are_ignored(model: Model<Int>, a: [F64], b: [F
 }
 
 fn Model.verdict(self, measurements: [F64]) -> Verdict<Label> {
-  assessments = @assess(standardize(measurements, @variables))
-  Verdict { decision: decide(assessments), assessments, used: @kept() }
+  if not has_gap(measurements, @variables) {
+    assessments = @assess(standardize(measurements, @variables), @densities.value)
+    return Verdict { decision: decide(assessments), assessments, used: @kept() }
+  }
+
+  taken = taken_among(measurements, @variables)
+  variables = taken.map(at => @variables[at])
+  densities = @densities.map(each => each.restricted_to(taken))
+  assessments = @assess(standardize(measurements, variables), densities)
+  used = variables.map(variable => variable.position)
+  Verdict { decision: decide(assessments), assessments, used }
 }
 
 spec fn has_expected_costs<Label: Key + Copy + Owned>(
@@ -254,13 +287,14 @@ spec fn has_expected_costs<Label: Key + Copy + Owned>(
   }
 }
 
-fn Model.assess(self, point: [F64]) -> List<Assessment<Label>> {
+// The point and the densities have just the measurements that were taken.
+fn Model.assess(self, point: [F64], densities: [Density]) -> List<Assessment<Label>> {
   claim result.size == @classes.size
     and every at, class in @classes { result[at].label == class.label }
   claim has_expected_costs(result, @costs)
 
-  squares = @classes.map(class => class.spread.squared_distance(point, class.standard_center))
-  probabilities = @probabilities(point, squares)
+  squares = densities.map(each => each.squared_distance(point))
+  probabilities = density.probabilities(densities, point, squares)
   var assessments = List<Assessment<Label>>()
   for at, class in @classes {
     invariant every done, each in assessments {
@@ -273,7 +307,7 @@ fn Model.assess(self, point: [F64]) -> List<Assessment<Label>> {
       label: class.label,
       probability: probabilities[at],
       distance: squares[at].sqrt(),
-      distance_limit: class.distance_limit,
+      distance_limit: class.limit_for(point.size, @limit),
       expected_cost: mean_cost(@costs[at], probabilities),
     })
   }
@@ -283,48 +317,6 @@ fn Model.assess(self, point: [F64]) -> List<Assessment<Label>> {
 
 // The sum is exact, so that the order of its terms can't settle a tie.
 fn mean_cost(costs: [F64], probabilities: [F64]) -> F64 { math.exact_dot(costs, probabilities) }
-
-// Applies Bayes' rule to the squared distances from the classes.
-fn Model.probabilities(self, point: [F64], squares: [F64]) -> List<F64> {
-  claim result.size == @classes.size
-
-  // Distances that all overflow can't be compared, so they leave the priors as they were.
-  if squares.all(square => not square.is_finite()) { return @classes.map(class => class.prior) }
-
-  excesses = @excesses_over_nearest(point, squares)
-  log_densities = List.filled_by(@classes.size, at => @classes[at].log_peak - excesses[at] / 2.0)
-
-  // Otherwise rounding, and so the units, would pick the label of a specimen between two classes.
-  leveled = ties.level(log_densities)
-  logs = List.filled_by(@classes.size, at => @classes[at].log_prior + leveled[at])
-  normalize_logs(logs).map(log => log.exp())
-}
-
-// Below this, the rounding errors in a squared distance are too small to show in a probability.
-const far_square = 1e4
-
-// Returns how much each squared distance exceeds the least. Far from classes that have the same
-// spread, the squares differ only in digits that rounding has lost, so they can't be subtracted.
-fn Model.excesses_over_nearest(self, point: [F64], squares: [F64]) -> List<F64> {
-  nearest_at = squares.find_min_by(square => square) else panic("a model has a class")
-  nearest = @classes[nearest_at]
-  least = squares[nearest_at]
-  List.filled_by(squares.size, at => {
-    class = @classes[at]
-    if least > far_square and class.spread == nearest.spread {
-      class.spread.squared_distance_excess(point, class.standard_center, nearest.standard_center)
-    } else {
-      squares[at] - least
-    }
-  })
-}
-
-// Turns the logarithms of weights into those of probabilities. One of them has to be finite.
-fn normalize_logs(logs: [F64]) -> List<F64> {
-  highest = logs.max() else panic("a model has a class")
-  log_total = math.sum_of(logs, log => (log - highest).exp()).ln()
-  logs.map(log => (log - highest) - log_total)
-}
 
 // No class has a lower expected cost than the label's, and every earlier one has a higher.
 spec fn is_cheapest<Label: Key + Copy + Owned>(

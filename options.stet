@@ -10,6 +10,8 @@ pub data Options<Label: Key + Copy + Owned> {
   // The blends that leaving out one example at a time chooses among. A tie goes to the earlier one.
   blends: List<Blend> where not it.is_empty() = default_blends,
   selection: Selection = :stepwise,
+  // Whether NaN means that a measurement wasn't taken. Otherwise it's refused.
+  allow_gaps: Bool = false,
 }
 
 // Even `keep_all` drops a measurement that's the same in every example, or that earlier ones
@@ -127,7 +129,7 @@ fn Options.cost_table(self, labels: [Label]) -> List<List<F64>> {
 
 // Returns the logarithm of each class's prior probability.
 fn Priors.logs(self, members: Map<Label, List<Int>>) -> List<F64> {
-  normalize_logs(members.map((label, positions) => @weight(label, positions.size).ln()))
+  density.normalize_logs(members.map((label, positions) => @weight(label, positions.size).ln()))
 }
 
 fn Priors.weight(self, label: Label, example_count: Size) -> F64 {

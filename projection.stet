@@ -34,14 +34,14 @@ pub fn Model.projection(self, axis_count: Size = 2) -> Projection {
   claim result.measurement_count == @measurement_count and identical(result.variables, @variables)
 
   origin = List.filled_by(@variables.size, at => {
-    math.sum_of(@classes, class => class.prior * class.standard_center[at])
+    math.sum_of(@densities.value, class => class.prior() * class.center[at])
   })
 
   spread = Cholesky.of(@pooled)
-  vectors = directions.principal(@classes.map(class => {
-    var offset = matrix.difference(class.standard_center, origin)
+  vectors = directions.principal(@densities.map(class => {
+    var offset = matrix.difference(class.center, origin)
     spread.whiten(edit offset)
-    offset.map(value => value * class.prior.sqrt())
+    offset.map(value => value * class.prior().sqrt())
   }))
 
   total = math.sum_of(vectors, vector => math.dot(vector, vector))
@@ -79,8 +79,12 @@ fn with_largest_positive(weights: [F64]) -> List<F64> {
 
 // Returns a specimen's position on each axis. It takes the same measurements as `Model.classify`.
 pub fn Projection.place(self, measurements: [F64]) -> List<F64> fails SpecimenError {
-  claim (succeeds or fails :too_far_to_place)
-    == is_usable(measurements, @measurement_count, @variables.map(variable => variable.position))
+  claim (succeeds or fails :too_far_to_place) == is_usable(
+    measurements,
+    @measurement_count,
+    @variables.map(variable => variable.position),
+    false,
+  )
 
   // A usable specimen is only refused if its position overflows.
   claim if succeeds or fails :too_far_to_place {
@@ -92,7 +96,7 @@ pub fn Projection.place(self, measurements: [F64]) -> List<F64> fails SpecimenEr
     }
   }
 
-  check_specimen(measurements, @measurement_count, @variables)
+  check_specimen(measurements, @measurement_count, @variables, false)
   position = @position_of(standardize(measurements, @variables))
   if not position.all(value => value.is_finite()) { fail :too_far_to_place }
   position

@@ -24,3 +24,13 @@ pub fn cloud(
     measurements: List.filled_by(center.size, at => center[at] + deviations[at] * rng.normal()),
   })
 }
+
+// A measurement that wasn't taken.
+pub const gap = F64.nan()
+
+pub fn two_small_classes() -> List<Example<Text>> {
+  a = [(1.0, 2.0), (2.0, 1.0), (3.0, 4.0), (4.0, 2.0), (2.0, 5.0), (3.0, 3.0)]
+  b = [(6.0, 7.0), (9.0, 5.0), (7.0, 10.0), (10.0, 9.0), (5.0, 6.0), (8.0, 4.0)]
+  a.map(((x, y)) => Example<Text> { label: "a", measurements: [x, y] })
+    + b.map(((x, y)) => Example<Text> { label: "b", measurements: [x, y] })
+}

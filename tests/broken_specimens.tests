@@ -1,0 +1,122 @@
+// With gaps allowed, a specimen is judged on the kept measurements that it has.
+
+import discriminant { Blend, Cost, Example, Options, Selection, Verdict, fit, linear, quadratic }
+import random
+import ../demo/iris { Species }
+import ./helpers { are_near, cloud, gap, two_small_classes }
+
+fn options_for(blend: Blend) -> Options<Text> {
+  Options { allow_gaps: true, blends: [blend], selection: :keep_all, limit: :coverage(0.95) }
+}
+
+fn distances(verdict: Verdict<Text>) -> List<F64> { verdict.assessments.map(each => each.distance) }
+
+fn limits<Label: Key + Copy + Owned>(verdict: Verdict<Label>) -> List<F64> {
+  verdict.assessments.map(each => each.distance_limit)
+}
+
+test "a specimen is judged on the measurement that it has" {
+  verdict = fit(two_small_classes(), options_for(linear)).classify([4.5, gap])
+  expect verdict.decision == :label("a") and verdict.probability("a").is_near(0.74781, 5e-6)
+  expect are_near(distances(verdict), [1.319, 1.978], 5e-4) and verdict.used == [0]
+
+  curved = fit(two_small_classes(), options_for(quadratic)).classify([4.5, gap])
+  expect curved.decision == :label("a") and curved.probability("a").is_near(0.51156, 5e-6)
+}
+
+test "costs work as they do for a whole specimen" {
+  options = Options {
+    ..options_for(linear),
+    costs: [Cost { actual: "b", decided: "a", amount: 10.0 }],
+  }
+
+  verdict = fit(two_small_classes(), options).classify([4.5, gap])
+  expect verdict.decision == :label("b")
+  expect are_near(verdict.assessments.map(each => each.expected_cost), [2.522, 0.748], 5e-4)
+}
+
+test "a gap is refused without the option, and an infinity or a wrong length either way" {
+  strict = Options { ..options_for(linear), allow_gaps: false }
+  expect fit(two_small_classes(), strict).classify([4.5, gap]) fails :not_finite(1)
+
+  model = fit(two_small_classes(), each(strict, options_for(linear)))
+  expect model.classify([4.5, each(F64.infinity(), -F64.infinity())]) fails :not_finite(1)
+  expect model.classify([gap]) fails :wrong_count(2, 1)
+}
+
+test "a coverage's limits are those for the number of measurements that a specimen has" {
+  model = fit(two_small_classes(), options_for(linear))
+  expect are_near(limits(model.classify([11.0, 7.0])), [3.322; 2], 5e-4)
+
+  (near, far) = (model.classify([11.0, gap]), model.classify([12.0, gap]))
+  expect are_near(limits(near), [2.407; 2], 5e-4)
+  expect limits(model.classify([gap, 7.0])) == limits(near)
+  expect distances(near)[1].is_near(2.308, 5e-4) and near.decision == :label("b")
+  expect distances(far)[1].is_near(2.967, 5e-4) and far.decision == :unfamiliar
+}
+
+test "a distance that's given is still every class's limit" {
+  model = fit(two_small_classes(), Options { ..options_for(linear), limit: :distance(3.0) })
+  verdict = model.classify([12.0, gap])
+  expect verdict.decision == :label("b") and limits(verdict) == [3.0, 3.0]
+}
+
+test "with no kept measurement, the priors and costs decide" {
+  options = Options { ..options_for(linear), limit: each(:coverage(0.95), :distance(0.0)) }
+  verdict = fit(two_small_classes(), options).classify([gap, gap])
+  expect verdict.decision == :label("a") and verdict.used.is_empty()
+  expect verdict.probability("a").is_near(0.5, 1e-15) and distances(verdict) == [0.0, 0.0]
+  expect fit(two_small_classes()[1..], options).classify([gap, gap]).decision == :label("b")
+}
+
+test "a dropped measurement never stands in for a missing one" {
+  var examples = two_small_classes()
+  for edit example in examples {
+    example.measurements.insert(1, 2.0 * example.measurements[0])
+  }
+
+  model = fit(examples, options_for(linear))
+  expect model.classify([gap, 20.0, 3.0]) == model.classify([gap, gap, 3.0])
+  expect model.classify([gap, 20.0, 3.0]).used == [2]
+}
+
+test "broken irises are sorted" {
+  options = Options<Species> { allow_gaps: true, blends: [linear], selection: :keep_all }
+  model = fit(iris.examples(), options)
+  (three, two) = (model.classify([6.3, 2.8, 5.1, gap]), model.classify([6.3, 2.8, gap, gap]))
+  expect three.decision == :label(:virginica) and two.decision == :label(:virginica)
+  expect three.probability(:virginica).is_near(0.87729, 5e-6)
+  expect two.probability(:virginica).is_near(0.52953, 5e-6)
+  expect are_near(limits(three), [4.211; 3], 5e-4)
+}
+
+test "a verdict is that of a model that never had the missing measurements" (
+  seed: u32,
+  is_taken: [Bool; 4],
+) {
+  var rng = random.new(seed)
+  var examples = cloud(edit rng, "a", 9, [0.0; 4], [1.0; 4])
+    + cloud(edit rng, "b", 14, [1.0, 2.0, 0.0, 1.0], [2.0, 1.0, 3.0, 1.0])
+  for edit example in examples { example.measurements[2] += example.measurements[0] }
+
+  blend = Blend { sharing: :borrow(F64(rng.below(9))), shrinkage: F64(rng.below(3)) / 4.0 }
+  used = List.filled_by(4, at => at).filter(at => is_taken[at])
+  specimen = List.filled_by(4, at => if is_taken[at] { 3.0 * rng.normal() } else { gap })
+  narrow =
+    examples.map(each => Example { ..each, measurements: used.map(at => each.measurements[at]) })
+  expected = fit(narrow, options_for(blend)).classify(used.map(at => specimen[at]))
+  expect fit(examples, options_for(blend)).classify(specimen) == Verdict { ..expected, used }
+}
+
+test "where nothing is missing, the option changes no answer" (seed: u32, selection: Selection) {
+  var rng = random.new(seed)
+  examples = cloud(edit rng, "a", 6, [0.0; 3], [1.0; 3])
+    + cloud(edit rng, "b", 1 + rng.below(6), [3.0, 2.0, 0.0], [2.0, 1.0, 3.0])
+  (off, on) = (Options<Text> { selection }, Options<Text> { selection, allow_gaps: true })
+  (before, after) = (fit(examples, off), fit(examples, on))
+  specimen = List.filled_by(3, _ => 3.0 * rng.normal())
+  expect after.classify(specimen) == before.classify(specimen)
+  expect after.projection().place(specimen) == before.projection().place(specimen)
+  expect discriminant.cross_validate(examples, on).judgments
+    == discriminant.cross_validate(examples, off).judgments
+}
