@@ -18,6 +18,8 @@ pub type Projection {
   pub readonly axes: List<Axis>,
   measurement_count: Size,
   variables: List<Variable>,
+  densities: Frozen<List<Density>>,
+  allows_gaps: Bool,
   origin: List<F64>,
   deviations: List<F64>,
 }
@@ -32,6 +34,7 @@ fn is_rounding_error(separation: F64, total_squared: F64) -> Bool {
 pub fn Model.projection(self, axis_count: Size = 2) -> Projection {
   // It takes the same measurements as the model.
   claim result.measurement_count == @measurement_count and identical(result.variables, @variables)
+  claim result.allows_gaps == @allows_gaps
 
   origin = List.filled_by(@variables.size, at => {
     math.sum_of(@densities.value, class => class.prior() * class.center[at])
@@ -64,6 +67,8 @@ pub fn Model.projection(self, axis_count: Size = 2) -> Projection {
     axes,
     measurement_count: @measurement_count,
     variables: @variables,
+    densities: @densities,
+    allows_gaps: @allows_gaps,
     origin,
     deviations,
   }
@@ -78,17 +83,18 @@ fn with_largest_positive(weights: [F64]) -> List<F64> {
 }
 
 // Returns a specimen's position on each axis. It takes the same measurements as `Model.classify`.
+// One that's missing takes its expected value, given the specimen's other kept measurements.
 pub fn Projection.place(self, measurements: [F64]) -> List<F64> fails SpecimenError {
   claim (succeeds or fails :too_far_to_place) == is_usable(
     measurements,
     @measurement_count,
     @variables.map(variable => variable.position),
-    false,
+    @allows_gaps,
   )
 
   // A usable specimen is only refused if its position overflows.
   claim if succeeds or fails :too_far_to_place {
-    position = @position_of(standardize(measurements, @variables))
+    position = @position_of(@point_of(measurements))
     if every value in position { value.is_finite() } {
       succeeds and identical(result, position)
     } else {
@@ -96,10 +102,18 @@ pub fn Projection.place(self, measurements: [F64]) -> List<F64> fails SpecimenEr
     }
   }
 
-  check_specimen(measurements, @measurement_count, @variables, false)
-  position = @position_of(standardize(measurements, @variables))
+  check_specimen(measurements, @measurement_count, @variables, @allows_gaps)
+  position = @position_of(@point_of(measurements))
   if not position.all(value => value.is_finite()) { fail :too_far_to_place }
   position
+}
+
+fn Projection.point_of(self, measurements: [F64]) -> List<F64> {
+  if not has_gap(measurements, @variables) { return standardize(measurements, @variables) }
+
+  taken = taken_among(measurements, @variables)
+  values = standardize(measurements, taken.map(at => @variables[at]))
+  density.expected_point(@densities.value, taken, values)
 }
 
 fn Projection.position_of(self, point: [F64]) -> List<F64> {

@@ -2,6 +2,7 @@
 
 import math
 import ./matrix { Cholesky, Symmetric }
+import ./regression { Regression }
 import ./ties
 
 pub type Density {
@@ -43,6 +44,23 @@ pub fn probabilities(classes: [Density], point: [F64], squares: [F64]) -> List<F
   logs = ties.level(logs)
   for at, class in classes { logs[at] += class.log_prior }
   normalize_logs(logs).map(log => log.exp())
+}
+
+// Returns the whole point that has these taken values. Each gap gets what every class predicts for
+// it, averaged by the classes' probabilities.
+pub fn expected_point(classes: [Density], taken: [Int], values: [F64]) -> List<F64> {
+  narrowed = classes.map(class => class.restricted_to(taken))
+  weights = probabilities(narrowed, values, narrowed.map(class => class.squared_distance(values)))
+  var point = List.filled(classes[0].center.size, 0.0)
+  for at, class in classes {
+    // A class that's ruled out has no say, even if its prediction would overflow.
+    if weights[at] == 0.0 { continue }
+    predicted = Regression.on(taken, class.covariance).fill(values, class.center)
+    for variable, value in predicted { point[variable] += weights[at] * value }
+  }
+
+  for at, variable in taken { point[variable] = values[at] }
+  point
 }
 
 // Below this, the rounding errors in a squared distance are too small to show in a probability.

@@ -1,6 +1,7 @@
 // With gaps allowed, a specimen is judged on the kept measurements that it has.
 
 import discriminant { Blend, Cost, Example, Options, Selection, Verdict, fit, linear, quadratic }
+import math
 import random
 import ../demo/iris { Species }
 import ./helpers { are_near, cloud, gap, two_small_classes }
@@ -88,6 +89,36 @@ test "broken irises are sorted" {
   expect three.probability(:virginica).is_near(0.87729, 5e-6)
   expect two.probability(:virginica).is_near(0.52953, 5e-6)
   expect are_near(limits(three), [4.211; 3], 5e-4)
+}
+
+test "a broken iris is plotted where its expected measurements would be" {
+  options = Options<Species> { allow_gaps: true, blends: [linear], selection: :keep_all }
+  projection = fit(iris.examples(), options).projection()
+  position = projection.place([6.3, 2.8, gap, gap])
+  expect are_near(position, [4.01, -0.30], 5e-3)
+  expect are_near(position, projection.place([6.3, 2.8, 4.959, 1.680]), 3e-3)
+  expect are_near(projection.place([gap; 4]), [0.0, 0.0], 1e-12)
+  expect projection.place([6.3, 2.8, gap, F64.infinity()]) fails :not_finite(3)
+
+  strict = fit(iris.examples(), Options { ..options, allow_gaps: false }).projection()
+  expect strict.place([6.3, 2.8, gap, gap]) fails :not_finite(2)
+}
+
+test "on a plot, each class predicts a gap by its own spread, as far as it's probable" {
+  options = Options {
+    ..options_for(quadratic),
+    priors: :weights(Map.of_pairs([("a", 1.0), ("b", 3.0)])),
+  }
+
+  (model, second) = (fit(two_small_classes(), options), each(-3.0, 4.5, 20.0))
+  verdict = model.classify([gap, second])
+  first = math.sum_of(model.classes, class => {
+    slope = class.correlations[0][1] * class.standard_deviations[0] / class.standard_deviations[1]
+    verdict.probability(class.label) * (class.center[0] + slope * (second - class.center[1]))
+  })
+
+  projection = model.projection()
+  expect are_near(projection.place([gap, second]), projection.place([first, second]), 1e-9)
 }
 
 test "a verdict is that of a model that never had the missing measurements" (
