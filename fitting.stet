@@ -117,7 +117,7 @@ fn estimate<Label: Key + Copy + Owned>(
       group = sample.groups[at]
       basis = prediction.Basis {
         dimensions: variables.size,
-        example_count: group.points.size,
+        example_count: group.size,
         pooled_freedom: examples.size - labels.size,
         shared_fraction: blending.shared_fraction(blend, group),
         shrinkage: blend.shrinkage,

@@ -2,6 +2,7 @@
 // alone. The blend is chosen by the likelihood of examples that are left out one at a time, as in
 // Hoffbeck and Landgrebe (1996).
 
+import ./density { Density }
 import ./matrix { Cholesky, Symmetric }
 import ./sample { Group, Sample }
 import ./ties
@@ -27,7 +28,7 @@ pub fn shared_fraction(blend: Blend, group: Group) -> F64 {
 fn Blend.sharing_for(self, group: Group) -> Sharing {
   spanning = group.center.size + 1
   match @sharing {
-    :borrow(count) if group.points.size <= spanning => :borrow(max(count, F64(spanning)))
+    :borrow(count) if group.size <= spanning => :borrow(max(count, F64(spanning)))
     else => @sharing
   }
 }
@@ -107,23 +108,26 @@ fn sorts_clearly_better(blend: Blend, other: Blend, sample: Sample) -> Bool {
 
 // Says of each example whether its own class is its likeliest, with the classes' sizes as priors.
 fn sorted_rightly(blend: Blend, sample: Sample) -> List<Bool> {
-  factors = sample.groups.map(group => Cholesky.of(covariance(blend, group, sample)))
-  peaks = List.filled_by(factors.size, at => {
-    F64(sample.groups[at].points.size).ln() - factors[at].log_determinant() / 2.0
+  whole = sample.groups.map(group => {
+    Density.new(group.center, covariance(blend, group, sample), F64(group.size).ln())
   })
 
   var answers = List<Bool>()
   for class, group in sample.groups {
-    for point in group.points {
-      scores = List.filled_by(factors.size, at => {
-        peaks[at] - factors[at].squared_distance(point, sample.groups[at].center) / 2.0
-      })
-
-      answers.push(ties.first_best(scores, 1) == class)
+    for pattern in group.patterns.value {
+      answers += if pattern.taken.size == sample.dimensions() {
+        sorted_into(class, whole, pattern.points)
+      } else {
+        sorted_into(class, whole.map(each => each.restricted_to(pattern.taken)), pattern.points)
+      }
     }
   }
 
   answers
+}
+
+fn sorted_into(class: Int, classes: [Density], points: [List<F64>]) -> List<Bool> {
+  points.map(point => ties.first_best(classes.map(each => each.log_score(point)), 1) == class)
 }
 
 // Adds up the log density of each example in its class, when the class's center and covariances are
@@ -142,18 +146,23 @@ fn left_out_score(blend: Blend, sample: Sample) -> F64 {
 // factor serves every point, by the matrix determinant lemma and the Sherman-Morrison formula.
 fn left_out_score_of_group(blend: Blend, group: Group, sample: Sample) -> F64 {
   weights = blend.weights(group, sample, left_out: 1)
-  factor = Cholesky.of(weights.covariance(group, sample))
+  whole = weights.covariance(group, sample)
 
   // The center moves away from a point that's removed, which stretches its offset by this much.
-  stretch = F64(group.points.size) / F64(group.freedom())
-  var deviance = F64(group.points.size) * factor.log_determinant()
-  for point in group.points {
-    square = factor.squared_distance(point, group.center)
-    determinant_ratio = 1.0 - (weights.own + weights.all) * stretch * square
+  stretch = F64(group.size) / F64(group.freedom())
+  var deviance = 0.0
+  for pattern in group.patterns.value {
+    factor = Cholesky.of_part(whole, pattern.taken)
+    center = pattern.taken.map(at => group.center[at])
+    deviance += F64(pattern.points.size) * factor.log_determinant()
+    for point in pattern.points {
+      square = factor.squared_distance(point, center)
+      determinant_ratio = 1.0 - (weights.own + weights.all) * stretch * square
 
-    // Without this point, the class would have no spread at all in the point's direction.
-    if determinant_ratio <= 0.0 { return -F64.infinity() }
-    deviance += determinant_ratio.ln() + stretch * stretch * square / determinant_ratio
+      // Without this point, the class would have no spread at all in the point's direction.
+      if determinant_ratio <= 0.0 { return -F64.infinity() }
+      deviance += determinant_ratio.ln() + stretch * stretch * square / determinant_ratio
+    }
   }
 
   -deviance / 2.0

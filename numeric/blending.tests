@@ -29,18 +29,19 @@ test "a small class borrows even when it's asked not to" {
 fn score_by_refitting(borrowed: F64?, shrinkage: F64, sample: Sample) -> F64 {
   var score = 0.0
   for class, group in sample.groups {
-    if group.points.size == 1 { continue }
-    for at, point in group.points {
+    if group.size == 1 { continue }
+    points = group.patterns.value[0].points
+    for at, point in points {
       var groups = copy sample.groups
-      groups[class] = Group.new(group.points[..at] + group.points[at + 1..])
+      groups[class] = Group.new(points[..at] + points[at + 1..])
       rest = Sample.new(groups)
       own = rest.groups[class]
-      least = if group.points.size <= point.size + 1 { F64(point.size + 1) } else { 0.0 }
+      least = if group.size <= point.size + 1 { F64(point.size + 1) } else { 0.0 }
       factor = Cholesky.of(Symmetric.filled_by(point.size, (a, b) => {
         var entry = rest.pooled.at(a, b)
         if borrowed is some(asked) {
           count = max(asked, least)
-          entry = (own.scatter.at(a, b) + count * entry) / (F64(own.points.size - 1) + count)
+          entry = (own.scatter.at(a, b) + count * entry) / (F64(own.size - 1) + count)
         }
 
         (1.0 - shrinkage) * entry + if a == b { shrinkage * sample.pooled.at(a, a) } else { 0.0 }

@@ -30,6 +30,11 @@ pub fn Density.squared_distance(self, point: [F64]) -> F64 {
   @spread.squared_distance(point, @center)
 }
 
+// Returns the logarithm of the prior times the density at a point, apart from a constant.
+pub fn Density.log_score(self, point: [F64]) -> F64 {
+  @log_prior + @log_peak - @squared_distance(point) / 2.0
+}
+
 // Applies Bayes' rule to the squared distances from the classes.
 pub fn probabilities(classes: [Density], point: [F64], squares: [F64]) -> List<F64> {
   claim result.size == classes.size

@@ -66,9 +66,17 @@ pub fn Cholesky.of(covariance: Symmetric) -> Cholesky {
   factor
 }
 
+// Factors just the given rows and columns, which are in rising order.
+pub fn Cholesky.of_part(covariance: Symmetric, kept: [Int]) -> Cholesky {
+  if kept.size == covariance.size() { return Cholesky.of(covariance) }
+  Cholesky.of(covariance.restricted_to(kept))
+}
+
 // Adds a variable, given its covariance with each of those before it.
 pub fn Cholesky.add_variable(edit self, covariances: [F64], variance: F64) {
-  var row = copy covariances
+  var row = List<F64>()
+  row.reserve(covariances.size + 1)
+  row.extend(covariances)
   @whiten(edit row)
   row.push(variance_left(variance, row).sqrt())
   @rows.push(row)

@@ -13,7 +13,7 @@ pub type Regression {
 }
 
 pub fn Regression.on(take taken: List<Int>, covariance: Symmetric) -> Regression {
-  factor = Cholesky.of(covariance.restricted_to(taken))
+  factor = Cholesky.of_part(covariance, taken)
   missing = List.filled_by(covariance.size(), at => at).filter(at => not taken.has(at))
   links = missing.map(variable => {
     var link = covariance.entries(variable, taken)

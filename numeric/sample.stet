@@ -3,30 +3,79 @@
 import math
 import ./matrix { Symmetric, pairwise_dot }
 
+// The examples of one class that have the same variables. Its points hold just those.
+pub data Pattern { taken: List<Int>, points: List<List<F64>> }
+
 // The examples of one class. Its scatter is the sum of the products of offsets from its center.
 pub type Group {
-  pub readonly points: List<List<F64>>,
+  pub readonly size: Size,
+  pub readonly patterns: Frozen<List<Pattern>>,
+  // How many of the examples have each variable.
+  pub readonly counts: List<Int>,
   pub readonly center: List<F64>,
   pub readonly scatter: Symmetric,
 }
 
+// NaN is a gap, and some point has to have each variable. With gaps, the center and scatter are
+// only a first guess, in which each variable has the mean and variance of the values that were
+// taken.
 pub fn Group.new(take points: List<List<F64>>) -> Group {
   require not points.is_empty()
 
-  var center = List<F64>(), offsets = List<List<F64>>()
+  size = points.size
+  var counts = List<Int>(), center = List<F64>(), offsets = List<List<F64>>()
   for variable in 0..points[0].size {
-    values = points.map(point => point[variable])
-    mean = math.exact_sum(values) / F64(values.size)
+    var values = points.map(point => point[variable])
+    count = values.count(value => not value.is_nan())
+    mean = math.exact_sum(if count == size { values } else { without_gaps(values) }) / F64(count)
+    for edit value in values {
+      value = if value.is_nan() { 0.0 } else { value - mean }
+    }
+
+    counts.push(count)
     center.push(mean)
-    offsets.push(values.map(value => value - mean))
+    offsets.push(values)
   }
 
-  scatter = Symmetric.filled_by(center.size, (a, b) => pairwise_dot(offsets[a], offsets[b]))
-  Group { points, center, scatter }
+  scatter = Symmetric.filled_by(center.size, (a, b) => {
+    sum = pairwise_dot(offsets[a], offsets[b])
+    if a == b and 1 < counts[a] < size { sum * F64(size - 1) / F64(counts[a] - 1) } else { sum }
+  })
+
+  patterns: List<Pattern> = if counts.all(count => count == size) {
+    [Pattern { taken: List.filled_by(center.size, at => at), points }]
+  } else {
+    patterns_of(points)
+  }
+
+  Group { size, patterns: Frozen.of(patterns), counts, center, scatter }
+}
+
+pub fn without_gaps(values: [F64]) -> List<F64> { values.filter(value => not value.is_nan()) }
+
+fn patterns_of(points: [List<F64>]) -> List<Pattern> {
+  var by_taken = Map<List<Int>, List<List<F64>>>()
+  for point in points {
+    taken = List.filled_by(point.size, at => at).filter(at => not point[at].is_nan())
+    by_taken.get_or_insert(taken, []).push(without_gaps(point))
+  }
+
+  by_taken.map((taken, alike) => Pattern { taken, points: alike })
 }
 
 // The degrees of freedom in its scatter, since one example goes to finding the center.
-pub fn Group.freedom(self) -> Int { @points.size - 1 }
+pub fn Group.freedom(self) -> Int { @size - 1 }
+
+pub fn Group.has_gaps(self) -> Bool { @counts.any(count => count < @size) }
+
+// Adds up a function of the offsets from the center, in the examples that have a variable.
+fn Group.sum_of(self, variable: Int, term: fn(F64) -> F64) -> F64 {
+  center = @center[variable]
+  math.sum_of(@patterns.value, pattern => {
+    at = pattern.taken.find(variable) else return 0.0
+    math.sum_of(pattern.points, point => term(point[at] - center))
+  })
+}
 
 pub type Sample {
   pub readonly groups: List<Group>,
@@ -41,7 +90,7 @@ pub type Sample {
 pub fn Sample.new(take groups: List<Group>) -> Sample {
   require groups.any(group => group.freedom() > 0)
 
-  size = groups.sum(group => group.points.size)
+  size = groups.sum(group => group.size)
   dimensions = groups[0].center.size
   freedom = F64(size - groups.size)
   pooled = Symmetric.filled_by(dimensions, (a, b) => {
@@ -49,14 +98,16 @@ pub fn Sample.new(take groups: List<Group>) -> Sample {
   })
 
   between = List.filled_by(dimensions, at => {
-    mean = math.sum_of(groups, group => F64(group.points.size) * group.center[at]) / F64(size)
-    groups.map(group => (F64(group.points.size) / freedom).sqrt() * (group.center[at] - mean))
+    mean = math.sum_of(groups, group => F64(group.size) * group.center[at]) / F64(size)
+    groups.map(group => (F64(group.size) / freedom).sqrt() * (group.center[at] - mean))
   })
 
   Sample { groups, size, pooled, between }
 }
 
 pub fn Sample.dimensions(self) -> Size { @pooled.size() }
+
+pub fn Sample.has_gaps(self) -> Bool { @groups.any(group => group.has_gaps()) }
 
 // The degrees of freedom in the pooled covariance.
 pub fn Sample.freedom(self) -> Int { @size - @groups.size }
@@ -102,13 +153,18 @@ pub fn Sample.finest_detail(self, variable: Int) -> F64 {
 pub fn Sample.kurtosis(self, variable: Int) -> F64 {
   var fourth_powers = 0.0, count = 0
   for group in @groups {
-    variance = group.scatter.at(variable, variable) / F64(group.points.size)
+    taken = group.counts[variable]
+    squares = if taken == group.size {
+      group.scatter.at(variable, variable)
+    } else {
+      group.sum_of(variable, offset => offset * offset)
+    }
+
+    variance = squares / F64(taken)
     if variance <= matrix.variance_floor { continue }
 
-    center = group.center[variable]
-    count += group.points.size
-    fourth_powers += math.sum_of(group.points, point => (point[variable] - center).powi(4))
-      / variance.powi(2)
+    count += taken
+    fourth_powers += group.sum_of(variable, offset => offset.powi(4)) / variance.powi(2)
   }
 
   if count == 0 { 0.0 } else { fourth_powers / F64(count) }

@@ -40,3 +40,19 @@ test "a scatter's rounding errors stay far below the floor, however many points 
   error = group.scatter.at(0, 0) / math.exact_dot(offsets, offsets) - 1.0
   expect error.abs() < matrix.variance_floor / 1e3
 }
+
+test "a group with gaps starts from the values that were taken, and sorts its points by them" {
+  gap = F64.nan()
+  group = Group.new([[0.0, 1.0, gap], [1.0, gap, 5.0], [2.0, 3.0, gap]])
+  expect group.has_gaps() and group.counts == [3, 2, 1] and group.center == [1.0, 2.0, 5.0]
+  expect [0, 1, 2].map(at => group.scatter.at(at, at) / F64(group.freedom())) == [1.0, 2.0, 0.0]
+  expect group.patterns.value == [
+    Pattern { taken: [0, 1], points: [[0.0, 1.0], [2.0, 3.0]] },
+    Pattern { taken: [0, 2], points: [[1.0, 5.0]] },
+  ]
+}
+
+test "gaps don't lengthen a variable's tails" {
+  values = [-1.0, 0.0, F64.nan(), F64.nan(), 0.0, 1.0]
+  expect Sample.new([Group.new(values.map(value => List.filled(1, value)))]).kurtosis(0) == 2.0
+}
