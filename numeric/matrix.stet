@@ -18,6 +18,10 @@ pub fn Symmetric.at(self, row: Int, column: Int) -> F64 {
   @rows[max(row, column)][min(row, column)]
 }
 
+pub fn Symmetric.set(edit self, row: Int, column: Int, value: F64) {
+  @rows[max(row, column)][min(row, column)] = value
+}
+
 // Returns the entries of a row that are in the given columns.
 pub fn Symmetric.entries(self, row: Int, columns: [Int]) -> List<F64> {
   columns.map(column => @at(row, column))

@@ -32,3 +32,19 @@ pub fn Regression.fill(self, values: [F64], take center: List<F64>) -> List<F64>
   for at, variable in @missing { center[variable] += math.dot(@links[at], offset) }
   center
 }
+
+// Returns the part of two missing variables' covariance that the taken ones explain.
+pub fn Regression.explained(self, a: Int, b: Int) -> F64 {
+  (first, second) = (@missing.find(a), @missing.find(b))
+  math.dot(@links[first else panic("it's missing")], @links[second else panic("it's missing")])
+}
+
+// Adds `count` times the covariance that's left among the missing variables to a sum.
+pub fn Regression.add_unexplained(self, edit sum: Symmetric, count: F64, covariance: Symmetric) {
+  for row, a in @missing {
+    for column, b in @missing[..row + 1] {
+      left = covariance.at(a, b) - math.dot(@links[row], @links[column])
+      sum.set(a, b, sum.at(a, b) + count * left)
+    }
+  }
+}

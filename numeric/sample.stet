@@ -51,6 +51,14 @@ pub fn Group.new(take points: List<List<F64>>) -> Group {
   Group { size, patterns: Frozen.of(patterns), counts, center, scatter }
 }
 
+// Returns the group with the center and scatter of its points once their gaps are filled. `unseen`
+// is the scatter that the true values would be expected to add.
+pub fn Group.filled(self, take points: List<List<F64>>, unseen: Symmetric) -> Group {
+  whole = Group.new(points)
+  scatter = Symmetric.filled_by(unseen.size(), (a, b) => whole.scatter.at(a, b) + unseen.at(a, b))
+  Group { size: @size, patterns: @patterns, counts: @counts, center: whole.center, scatter }
+}
+
 pub fn without_gaps(values: [F64]) -> List<F64> { values.filter(value => not value.is_nan()) }
 
 fn patterns_of(points: [List<F64>]) -> List<Pattern> {
@@ -111,6 +119,12 @@ pub fn Sample.has_gaps(self) -> Bool { @groups.any(group => group.has_gaps()) }
 
 // The degrees of freedom in the pooled covariance.
 pub fn Sample.freedom(self) -> Int { @size - @groups.size }
+
+// The degrees of freedom in one variable's pooled variance, counting only the values that were
+// taken.
+pub fn Sample.freedom_in(self, variable: Int) -> Int {
+  @groups.sum(group => group.counts[variable] - 1)
+}
 
 // A group whose spread is a smaller part of that of all the examples is taken to be flat. A floor
 // that stayed below it would come too near the rounding errors in its center.

@@ -1,0 +1,167 @@
+// Estimates centers and scatters from examples with gaps, by the EM algorithm of Dempster, Laird
+// and Rubin (1977). Each gap is filled with what the example's other variables predict, and the
+// scatter is widened by what they can't. That gives new centers and spreads to predict from, until
+// they settle.
+
+import math
+import ./matrix { Cholesky, Symmetric }
+import ./regression { Regression }
+import ./sample { Group, Sample }
+
+// The estimates have settled when a round moves none by this many standard deviations.
+const tolerance = 1e-5
+
+// Only what the examples hardly bear on is still moving by then.
+const max_rounds = 1_000
+
+// `shares` has the fraction of each group's spread that's the pooled one.
+pub fn completed(sample: Sample, shares: [F64]) -> Sample { settle(sample, shares).sample }
+
+// What one group's gaps are predicted from.
+type Guess {
+  center: List<F64>,
+  spread: Symmetric,
+  // For each variable, the variance that all the others leave unexplained.
+  leftovers: List<F64>,
+}
+
+fn Guess.new(take center: List<F64>, take spread: Symmetric) -> Guess {
+  factor = Cholesky.of(spread)
+  Guess {
+    leftovers: List.filled_by(center.size, at => 1.0 / factor.inverse_diagonal(at)),
+    center,
+    spread,
+  }
+}
+
+// `unseen` has the part of each group's scatter that stands for what its gaps may have been.
+type Round { sample: Sample, unseen: List<Symmetric> }
+
+fn settle(sample: Sample, shares: [F64]) -> Round {
+  variances = pooled_variances(sample)
+  var guesses =
+    List.filled_by(shares.size, at => first_guess(sample.groups[at], shares[at], variances))
+  in_any = never_together(sample.groups)
+  strangers = List.filled_by(shares.size, at => {
+    if shares[at] == 0.0 { never_together(sample.groups[at..at + 1]) } else { in_any }
+  })
+
+  var rounds = 0
+  loop {
+    round = Round.of(sample, guesses)
+    next = List.filled_by(shares.size, at => {
+      guesses[at].improved(round.sample.groups[at], round.sample, shares[at], strangers[at])
+    })
+
+    rounds += 1
+    if rounds == max_rounds or every at, guess in guesses { guess.is_near(next[at]) } {
+      return round
+    }
+
+    guesses = next
+  }
+}
+
+// Returns each variable's variance within the groups, among the values that were taken.
+fn pooled_variances(sample: Sample) -> List<F64> {
+  List.filled_by(sample.dimensions(), at => {
+    math.sum_of(sample.groups, group => F64(group.counts[at] - 1) * own_variance(group, at))
+      / F64(sample.freedom_in(at))
+  })
+}
+
+fn own_variance(group: Group, variable: Int) -> F64 {
+  if group.counts[variable] == 1 { return 0.0 }
+  group.scatter.at(variable, variable) / F64(group.freedom())
+}
+
+fn first_guess(group: Group, share: F64, pooled_variances: [F64]) -> Guess {
+  Guess.new(group.center, Symmetric.filled_by(group.center.size, (a, b) => {
+    if a != b { return 0.0 }
+
+    // The fewer values a group has, the more the examples' worth that it borrows counts for.
+    (borrowed, own) = (share * F64(group.freedom()), (1.0 - share) * F64(group.counts[a] - 1))
+    weight = if own == 0.0 { 1.0 } else { borrowed / (borrowed + own) }
+    (1.0 - weight) * own_variance(group, a) + weight * pooled_variances[a]
+  }))
+}
+
+// Returns, for each variable, those that no example has together with it.
+fn never_together(groups: [Group]) -> List<List<Int>> {
+  size = groups[0].center.size
+  var strangers = List.filled(size, List.filled_by(size, at => at))
+  for group in groups {
+    for pattern in group.patterns.value {
+      for variable in pattern.taken { strangers[variable].retain(at => not pattern.taken.has(at)) }
+    }
+  }
+
+  strangers
+}
+
+fn Round.of(sample: Sample, guesses: [Guess]) -> Round {
+  var groups = List<Group>(), unseen = List<Symmetric>()
+  for at, group in sample.groups {
+    guess = guesses[at]
+    var points = List<List<F64>>(), sum = Symmetric.filled_by(sample.dimensions(), (_, _) => 0.0)
+    for pattern in group.patterns.value {
+      regression = Regression.on(pattern.taken, guess.spread)
+      for point in pattern.points { points.push(regression.fill(point, guess.center)) }
+      regression.add_unexplained(edit sum, F64(pattern.points.size), guess.spread)
+    }
+
+    groups.push(group.filled(points, sum))
+    unseen.push(sum)
+  }
+
+  Round { sample: Sample.new(groups), unseen }
+}
+
+// A regression on many variables fits a few examples by chance, and would leave their gaps too
+// little variance. So correlations are weakened by adding to each variance what the others leave
+// unexplained, once for each variable, and dividing by the degrees of freedom. This is the prior of
+// Huang and Wand (2013). Unlike a plain ridge, it leaves a close relation close.
+fn Guess.improved(self, group: Group, sample: Sample, share: F64, strangers: [List<Int>]) -> Guess {
+  size = sample.dimensions()
+  own = if share == 1.0 { 0.0 } else { (1.0 - share) / F64(group.freedom()) }
+  freedom = if share == 1.0 { F64(sample.freedom()) } else { min(1.0 / own, F64(sample.freedom())) }
+  blended = Symmetric.filled_by(
+    size,
+    (a, b) => own * group.scatter.at(a, b) + share * sample.pooled.at(a, b),
+  )
+  weights = List.filled_by(size, at => {
+    variance = blended.deviation(at).powi(2)
+    (variance / (variance + @leftovers[at] * F64(size - 1) / freedom)).sqrt()
+  })
+
+  var spread = Symmetric.filled_by(size, (a, b) => {
+    if a == b { blended.at(a, a) } else { weights[a] * weights[b] * blended.at(a, b) }
+  })
+
+  for variable, others in strangers {
+    if not others.is_empty() { unlink(edit spread, variable, others) }
+  }
+
+  Guess.new(group.center, spread)
+}
+
+// Makes a variable related to its strangers only through the rest.
+fn unlink(edit spread: Symmetric, variable: Int, strangers: [Int]) {
+  rest =
+    List.filled_by(spread.size(), at => at).filter(at => at != variable and not strangers.has(at))
+  regression = Regression.on(rest, spread)
+  for stranger in strangers {
+    spread.set(variable, stranger, regression.explained(variable, stranger))
+  }
+}
+
+fn Guess.is_near(self, other: Guess) -> Bool {
+  deviations = List.filled_by(@center.size, at => @spread.deviation(at))
+  every a, deviation in deviations {
+    @center[a].is_near(other.center[a], tolerance * deviation)
+      and (@leftovers[a] / other.leftovers[a]).is_near(1.0, 100.0 * tolerance)
+      and every b in 0..=a {
+        @spread.at(a, b).is_near(other.spread.at(a, b), tolerance * deviation * deviations[b])
+      }
+  }
+}
