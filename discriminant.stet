@@ -17,7 +17,7 @@ import ./numeric/directions
 import ./numeric/matrix { Cholesky, Symmetric }
 import ./numeric/prediction
 import ./numeric/repeats
-import ./numeric/sample { Group, Sample }
+import ./numeric/sample { Group, Sample, without_gaps }
 import ./numeric/scale { Scale }
 import ./numeric/stepwise
 

@@ -56,7 +56,9 @@ spec fn can_be_fitted<Label: Key + Copy + Owned>(
 ) -> Bool {
   has_classmates(examples) and options.match_labels_of(examples) and every example in examples {
     example.measurements.size == examples[0].measurements.size
-      and every value in example.measurements { value.is_finite() }
+      and every value in example.measurements {
+        value.is_finite() or options.allow_gaps and value.is_nan()
+      }
   }
 }
 
@@ -71,7 +73,8 @@ fn check_input<Label: Key + Copy + Owned>(examples: [Example<Label>], options: O
   if not shows_a_spread(examples) { fail :too_few_examples }
   for at, example in examples {
     if example.measurements.size != examples[0].measurements.size { fail :wrong_count(at) }
-    if example.measurements.find_where(value => not value.is_finite()) is some(measurement) {
+    if example.measurements.find_where(value => is_refused(value, options.allow_gaps))
+        is some(measurement) {
       fail :not_finite(at, measurement)
     }
   }
@@ -99,11 +102,13 @@ fn estimate<Label: Key + Copy + Owned>(
   // The variance floor mustn't be swamped by a wide class's rounding errors, or swamp a narrow
   // class's spread. Changing a measurement's unit avoids both, and leaves the classes with the same
   // floor wherever that's possible, so that collinear measurements favor none of them.
-  (variables, sample) = rescaled(examples, members, chosen, plain => {
+  var (variables, sample) = rescaled(examples, members, chosen, plain => {
     List.filled_by(plain.dimensions(), at => plain.unit_factor(at))
   })
 
   blend = blending.choose(options.blends, sample)
+  if sample.has_gaps() { sample = blending.completed(blend.sharing, sample) }
+
   labels = members.keys()
   log_priors = options.priors.logs(members)
   densities = List.filled_by(labels.size, at => {
@@ -118,12 +123,21 @@ fn estimate<Label: Key + Copy + Owned>(
       basis = prediction.Basis {
         dimensions: variables.size,
         example_count: group.size,
-        pooled_freedom: examples.size - labels.size,
+        pooled_freedom: sample.freedom(),
         shared_fraction: blending.shared_fraction(blend, group),
         shrinkage: blend.shrinkage,
       }
 
-      Class.new(labels[at], densities[at], basis, options.limit, variables)
+      example_count = members.get(labels[at])?.size else panic("every label has members")
+      Class.new(
+        labels[at],
+        example_count,
+        group.counts,
+        densities[at],
+        basis,
+        options.limit,
+        variables,
+      )
     }),
     blend,
     variables,
@@ -152,7 +166,7 @@ fn choose_measurements<Label: Key + Copy + Owned>(
   members: Map<Label, List<Int>>,
   options: Options<Label>,
 ) -> List<Variable> {
-  varying = varying_measurements(examples)
+  varying = varying_measurements(examples, members)
 
   // A lone class has nothing to be told apart from, and needs its measurements to spot strangers.
   if options.selection is :keep_all or members.size == 1 {
@@ -168,10 +182,20 @@ fn choose_measurements<Label: Key + Copy + Owned>(
   without_repeats(examples, selected).sorted_by(variable => variable.position)
 }
 
-fn varying_measurements<Label: Key + Copy + Owned>(examples: [Example<Label>]) -> List<Variable> {
+// Returns the measurements that vary, and give every class a center and some class a spread.
+fn varying_measurements<Label: Key + Copy + Owned>(
+  examples: [Example<Label>],
+  members: Map<Label, List<Int>>,
+) -> List<Variable> {
   var variables = List<Variable>()
   for position in 0..examples[0].measurements.size {
-    values = examples.map(example => example.measurements[position])
+    var values = examples.map(example => example.measurements[position])
+    if values.any(value => value.is_nan()) {
+      counts = members.map((_, positions) => positions.count(at => not values[at].is_nan()))
+      if counts.has(0) or counts.all(count => count == 1) { continue }
+      values = without_gaps(values)
+    }
+
     if Scale.of(values) is some(scale) { variables.push(Variable { position, scale }) }
   }
 
@@ -215,6 +239,11 @@ fn sample_of<Label: Key + Copy + Owned>(
   variables: [Variable],
 ) -> Sample {
   Sample.new(members.map((_, positions) => {
-    Group.new(positions.map(at => standardize(examples[at].measurements, variables)))
+    var points = positions.map(at => standardize(examples[at].measurements, variables))
+    points.retain(point => not is_blank(point))
+    Group.new(points)
   }))
 }
+
+// Says whether a point is all gaps. It then tells nothing of its class's center or spread.
+fn is_blank(point: [F64]) -> Bool { not point.is_empty() and point.all(value => value.is_nan()) }

@@ -81,6 +81,8 @@ pub fn Model.kept(self) -> List<Int> { @variables.map(variable => variable.posit
 pub type Class<Label: Key + Copy + Owned> {
   pub readonly label: Label,
   pub readonly example_count: Size,
+  // How many of those examples had each measurement.
+  pub readonly taken_counts: List<Int>,
   pub readonly prior: F64,
   pub readonly center: List<F64>,
   pub readonly standard_deviations: List<F64>,
@@ -94,6 +96,8 @@ pub type Class<Label: Key + Copy + Owned> {
 
 fn Class.new(
   take label: Label,
+  example_count: Size,
+  take taken_counts: List<Int>,
   shape: Density,
   basis: prediction.Basis,
   limit: Limit,
@@ -104,7 +108,8 @@ fn Class.new(
   size = variables.size
   Class {
     label,
-    example_count: basis.example_count,
+    example_count,
+    taken_counts,
     prior: shape.prior(),
     center: List.filled_by(size, at => variables[at].scale.restore(shape.center[at])),
     standard_deviations: List.filled_by(size, at => {

@@ -10,7 +10,7 @@ pub data Options<Label: Key + Copy + Owned> {
   // The blends that leaving out one example at a time chooses among. A tie goes to the earlier one.
   blends: List<Blend> where not it.is_empty() = default_blends,
   selection: Selection = :stepwise,
-  // Whether NaN means that a measurement wasn't taken. Otherwise it's refused.
+  // Whether NaN means that a measurement wasn't taken, in examples and specimens alike.
   allow_gaps: Bool = false,
 }
 

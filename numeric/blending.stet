@@ -2,6 +2,7 @@
 // alone. The blend is chosen by the likelihood of examples that are left out one at a time, as in
 // Hoffbeck and Landgrebe (1996).
 
+import ./completion
 import ./density { Density }
 import ./matrix { Cholesky, Symmetric }
 import ./sample { Group, Sample }
@@ -25,10 +26,12 @@ pub fn shared_fraction(blend: Blend, group: Group) -> F64 {
 
 // A class borrows whatever was asked, unless it's too small to span the measurements with one
 // example left out. Nothing can vouch for its own spread then, so it borrows enough to span them.
+// With gaps, it's as small as the number of its examples that have its scarcest measurement.
 fn Blend.sharing_for(self, group: Group) -> Sharing {
   spanning = group.center.size + 1
+  scarcest = group.counts.min() else group.size
   match @sharing {
-    :borrow(count) if group.size <= spanning => :borrow(max(count, F64(spanning)))
+    :borrow(count) if scarcest <= spanning => :borrow(max(count, F64(spanning)))
     else => @sharing
   }
 }
@@ -39,6 +42,13 @@ fn Sharing.fraction(self, own_freedom: Int) -> F64 {
     :borrow(_) if own_freedom == 0 => 1.0
     :borrow(count) => count / (count + F64(own_freedom))
   }
+}
+
+// Returns the centers and scatters that allow for a sample's gaps, if its groups share like this.
+// Shrinkage comes afterward, as it would hide what an example's other variables say about its gaps.
+pub fn completed(sharing: Sharing, sample: Sample) -> Sample {
+  blend = Blend { sharing }
+  completion.completed(sample, sample.groups.map(group => shared_fraction(blend, group)))
 }
 
 pub fn covariance(blend: Blend, group: Group, sample: Sample) -> Symmetric {

@@ -34,3 +34,22 @@ pub fn two_small_classes() -> List<Example<Text>> {
   a.map(((x, y)) => Example<Text> { label: "a", measurements: [x, y] })
     + b.map(((x, y)) => Example<Text> { label: "b", measurements: [x, y] })
 }
+
+pub fn examples_of(label: Str, rows: [List<F64>]) -> List<Example<Text>> {
+  rows.map(row => Example<Text> { label, measurements: row })
+}
+
+// Leaves out each value with the same chance.
+pub fn with_gaps<Label: Key + Copy + Owned>(
+  edit rng: random.Rng,
+  take examples: List<Example<Label>>,
+  chance: F64,
+) -> List<Example<Label>> {
+  for edit example in examples {
+    for edit value in example.measurements {
+      if rng.chance(chance) { value = gap }
+    }
+  }
+
+  examples
+}
