@@ -39,7 +39,7 @@ pub fn fit<Label: Key + Copy + Owned>(
   // `cross_validate` is proved to use this same estimate.
   claim if succeeds { identical(result, estimate(examples, options)) }
 
-  claim if succeeds { result.has_limits_of(options.limit, examples.size) }
+  claim if succeeds { result.has_limits_of(options.limit) }
 
   claim if succeeds { result.has_costs_of(options) }
 
@@ -110,6 +110,7 @@ fn estimate<Label: Key + Copy + Owned>(
   if sample.has_gaps() { sample = blending.completed(blend.sharing, sample) }
 
   labels = members.keys()
+  pooled_freedom = sample.worth() - F64(labels.size)
   log_priors = options.priors.logs(members)
   densities = List.filled_by(labels.size, at => {
     group = sample.groups[at]
@@ -122,8 +123,8 @@ fn estimate<Label: Key + Copy + Owned>(
       group = sample.groups[at]
       basis = prediction.Basis {
         dimensions: variables.size,
-        example_count: group.size,
-        pooled_freedom: sample.freedom(),
+        example_count: group.worth(),
+        pooled_freedom,
         shared_fraction: blending.shared_fraction(blend, group),
         shrinkage: blend.shrinkage,
       }

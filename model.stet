@@ -30,24 +30,31 @@ spec fn Model.has_costs_of(self, options: Options<Label>) -> Bool {
   }
 }
 
-// Each class has the limit that was asked for. A coverage goes by the measurements that were kept,
-// and by that class's own size and share of the pooled spread.
-spec fn Model.has_limits_of(self, limit: Limit, example_count: Int) -> Bool {
+// The limit that was asked for. A coverage goes by the number of measurements, and by that class's
+// own size and share of the pooled spread.
+spec fn Model.asked_limit(self, limit: Limit, class: Class<Label>, dimensions: Int) -> F64 {
+  match limit {
+    :coverage(fraction) => prediction.limit(fraction, prediction.Basis {
+      dimensions,
+      example_count: class.worth(),
+      pooled_freedom: math.sum(@classes.map(each => each.worth())) - F64(@classes.size),
+      shared_fraction: class.shared_fraction,
+      shrinkage: @blend.shrinkage,
+    })
+    :distance(distance) => distance
+    :unlimited => F64.max_value()
+  }
+}
+
+// How many of a class's examples have a kept measurement, on average over those.
+spec fn Class.worth(self) -> F64 {
+  if @taken_counts.is_empty() { return F64(@example_count) }
+  F64(@taken_counts.sum()) / F64(@taken_counts.size)
+}
+
+spec fn Model.has_limits_of(self, limit: Limit) -> Bool {
   every class in @classes {
-    match limit {
-      :coverage(fraction) => identical(
-        class.distance_limit,
-        prediction.limit(fraction, prediction.Basis {
-          dimensions: @kept().size,
-          example_count: class.example_count,
-          pooled_freedom: example_count - @classes.size,
-          shared_fraction: class.shared_fraction,
-          shrinkage: @blend.shrinkage,
-        }),
-      )
-      :distance(distance) => class.distance_limit == distance
-      :unlimited => class.distance_limit == F64.max_value()
-    }
+    identical(F64(class.distance_limit), @asked_limit(limit, class, @kept().size))
   }
 }
 

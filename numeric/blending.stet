@@ -2,6 +2,7 @@
 // alone. The blend is chosen by the likelihood of examples that are left out one at a time, as in
 // Hoffbeck and Landgrebe (1996).
 
+import parallel
 import ./completion
 import ./density { Density }
 import ./matrix { Cholesky, Symmetric }
@@ -19,9 +20,10 @@ pub type Sharing = pooled | borrow(ExampleCount)
 // `shrinkage` is how far each spread then moves toward the pooled variances, with no correlations.
 pub data Blend { sharing: Sharing, shrinkage: Fraction = 0.0 }
 
-// Returns the fraction of a class's spread that's the pooled one.
+// Returns the fraction of a class's spread that's the pooled one. Gaps raise it, since they're
+// partly filled from the pooled spread too.
 pub fn shared_fraction(blend: Blend, group: Group) -> F64 {
-  blend.sharing_for(group).fraction(group.freedom())
+  blend.sharing_for(group).fraction(group.worth() - 1.0)
 }
 
 // A class borrows whatever was asked, unless it's too small to span the measurements with one
@@ -36,11 +38,11 @@ fn Blend.sharing_for(self, group: Group) -> Sharing {
   }
 }
 
-fn Sharing.fraction(self, own_freedom: Int) -> F64 {
+fn Sharing.fraction(self, own_freedom: F64) -> F64 {
   match self {
     :pooled => 1.0
-    :borrow(_) if own_freedom == 0 => 1.0
-    :borrow(count) => count / (count + F64(own_freedom))
+    :borrow(_) if own_freedom == 0.0 => 1.0
+    :borrow(count) => count / (count + own_freedom)
   }
 }
 
@@ -48,7 +50,8 @@ fn Sharing.fraction(self, own_freedom: Int) -> F64 {
 // Shrinkage comes afterward, as it would hide what an example's other variables say about its gaps.
 pub fn completed(sharing: Sharing, sample: Sample) -> Sample {
   blend = Blend { sharing }
-  completion.completed(sample, sample.groups.map(group => shared_fraction(blend, group)))
+  shares = sample.groups.map(group => blend.sharing_for(group).fraction(F64(group.freedom())))
+  completion.completed(sample, shares)
 }
 
 pub fn covariance(blend: Blend, group: Group, sample: Sample) -> Symmetric {
@@ -61,7 +64,7 @@ type Weights { own: F64, all: F64, variances: F64 }
 // Returns the weights for scatters that lack `left_out` of the group's examples.
 fn Blend.weights(self, group: Group, sample: Sample, left_out: Int) -> Weights {
   own_freedom = group.freedom() - left_out
-  shared = @sharing_for(group).fraction(own_freedom)
+  shared = @sharing_for(group).fraction(F64(own_freedom))
   unshrunk = 1.0 - @shrinkage
   Weights {
     own: if own_freedom == 0 { 0.0 } else { unshrunk * (1.0 - shared) / F64(own_freedom) },
@@ -84,29 +87,54 @@ fn Weights.covariance(self, group: Group, sample: Sample) -> Symmetric {
 pub fn choose(candidates: [Blend], sample: Sample) -> Blend {
   require not candidates.is_empty()
 
-  best = likeliest(candidates, sample)
-  pooled = candidates.filter(blend => blend.sharing is :pooled)
-  if best.sharing is :pooled or pooled.is_empty() { return best }
-
-  rival = likeliest(pooled, sample)
-  if sorts_clearly_better(rival, best, sample) { rival } else { best }
-}
-
-// A tie goes to the earlier candidate.
-fn likeliest(candidates: [Blend], sample: Sample) -> Blend {
-  require not candidates.is_empty()
-
   // With one degree of freedom, leaving an example out would leave no spread to test.
   if candidates.size == 1 or sample.freedom() == 1 { return candidates[0] }
 
-  scores = candidates.map(blend => left_out_score(blend, sample))
-  candidates[ties.first_best(scores, sample.size)]
+  samples = Samples.for_each(candidates, sample)
+  best = likeliest(candidates, samples)
+  pooled = candidates.filter(blend => blend.sharing is :pooled)
+  if best.sharing is :pooled or pooled.is_empty() { return best }
+
+  rival = likeliest(pooled, samples)
+  if sorts_clearly_better(rival, best, samples) { rival } else { best }
+}
+
+// The sample that each candidate would be applied to. With gaps, that depends on its sharing.
+type Samples { given: read Sample, sharings: List<Sharing>, completed: List<Sample> }
+
+fn Samples.for_each(candidates: [Blend], sample: Sample) -> Samples {
+  if not sample.has_gaps() {
+    return Samples { given: sample, sharings: [], completed: [] }
+  }
+
+  var sharings = List<Sharing>()
+  for blend in candidates { sharings.push_unique(blend.sharing) }
+  Samples {
+    given: sample,
+    completed: parallel.map(sharings, sharing => completed(sharing, sample)),
+    sharings,
+  }
+}
+
+fn Samples.of(self, blend: Blend) -> read Sample {
+  if @sharings.find(blend.sharing) is some(at) { @completed[at] } else { @given }
+}
+
+// A tie goes to the earlier candidate.
+fn likeliest(candidates: [Blend], samples: Samples) -> Blend {
+  require not candidates.is_empty()
+
+  if candidates.size == 1 { return candidates[0] }
+
+  scores = candidates.map(blend => left_out_score(blend, samples.of(blend)))
+  candidates[ties.first_best(scores, samples.given.size)]
 }
 
 // This is McNemar's test, at two standard errors. No example is left out for it, which flatters the
 // blend that shares less.
-fn sorts_clearly_better(blend: Blend, other: Blend, sample: Sample) -> Bool {
-  (right, other_right) = (sorted_rightly(blend, sample), sorted_rightly(other, sample))
+fn sorts_clearly_better(blend: Blend, other: Blend, samples: Samples) -> Bool {
+  (right, other_right) =
+    (sorted_rightly(blend, samples.of(blend)), sorted_rightly(other, samples.of(other)))
   var wins = 0, losses = 0
   for at, is_right in right {
     if is_right and not other_right[at] { wins += 1 }
@@ -160,6 +188,7 @@ fn left_out_score_of_group(blend: Blend, group: Group, sample: Sample) -> F64 {
 
   // The center moves away from a point that's removed, which stretches its offset by this much.
   stretch = F64(group.size) / F64(group.freedom())
+  influence = blend.influence(weights, group, sample)
   var deviance = 0.0
   for pattern in group.patterns.value {
     factor = Cholesky.of_part(whole, pattern.taken)
@@ -171,9 +200,23 @@ fn left_out_score_of_group(blend: Blend, group: Group, sample: Sample) -> F64 {
 
       // Without this point, the class would have no spread at all in the point's direction.
       if determinant_ratio <= 0.0 { return -F64.infinity() }
-      deviance += determinant_ratio.ln() + stretch * stretch * square / determinant_ratio
+      ratio = if influence == 1.0 { determinant_ratio } else { determinant_ratio.pow(influence) }
+      deviance += ratio.ln() + stretch * stretch * square / ratio
     }
   }
 
   -deviance / 2.0
+}
+
+// Returns how many times as far an example moves a covariance as it would with no gaps, since it
+// also helps to fill the other examples' gaps. Without this, gaps would flatter the freest blend.
+fn Blend.influence(self, weights: Weights, group: Group, sample: Sample) -> F64 {
+  if not sample.has_gaps() or @shrinkage == 1.0 { return 1.0 }
+
+  shared = @sharing_for(group).fraction(F64(group.freedom()))
+
+  // An entry of a covariance takes two variables, hence the squares.
+  in_group = 1.0 / ((1.0 - shared) * (group.worth() / F64(group.size)).powi(2) + shared)
+  in_all = (F64(sample.size) / sample.worth()).powi(2)
+  in_group * (weights.own + weights.all * in_all) / (weights.own + weights.all)
 }

@@ -60,7 +60,7 @@ pub fn expected_point(classes: [Density], taken: [Int], values: [F64]) -> List<F
   for at, class in classes {
     // A class that's ruled out has no say, even if its prediction would overflow.
     if weights[at] == 0.0 { continue }
-    predicted = Regression.on(taken, class.covariance).fill(values, class.center)
+    predicted = Regression.on(copy taken, class.covariance).fill(values, class.center)
     for variable, value in predicted { point[variable] += weights[at] * value }
   }
 

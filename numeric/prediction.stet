@@ -5,9 +5,10 @@ import ./f_ratio
 // What one class's center and spread were estimated from.
 pub data Basis {
   dimensions: Int,
-  example_count: Int,
+  // With gaps, this is the number of whole examples that the class's are worth.
+  example_count: F64,
   // The degrees of freedom in the pooled spread.
-  pooled_freedom: Int,
+  pooled_freedom: F64,
   shared_fraction: F64,
   shrinkage: F64,
 }
@@ -22,9 +23,9 @@ const least_discounted_freedom = 6.0
 pub fn limit(coverage: F64, basis: Basis) -> F64 {
   if basis.dimensions == 0 { return 0.0 }
 
-  (dimensions, count) = (F64(basis.dimensions), F64(basis.example_count))
+  (dimensions, count) = (F64(basis.dimensions), basis.example_count)
   (shared, shrinkage) = (basis.shared_fraction, basis.shrinkage)
-  freedom = (1.0 - shared) * (count - 1.0) + shared * F64(basis.pooled_freedom)
+  freedom = (1.0 - shared) * (count - 1.0) + shared * basis.pooled_freedom
 
   // Correlations use up degrees of freedom, which inflates distances. Even a little shrinkage gives
   // many back, and it can't leave a squared distance inflated by more than its reciprocal.

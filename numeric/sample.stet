@@ -71,6 +71,11 @@ fn patterns_of(points: [List<F64>]) -> List<Pattern> {
   by_taken.map((taken, alike) => Pattern { taken, points: alike })
 }
 
+// Returns how many whole examples the group is worth. Each counts for its share of the variables.
+pub fn Group.worth(self) -> F64 {
+  if @counts.is_empty() { F64(@size) } else { F64(@counts.sum()) / F64(@counts.size) }
+}
+
 // The degrees of freedom in its scatter, since one example goes to finding the center.
 pub fn Group.freedom(self) -> Int { @size - 1 }
 
@@ -116,6 +121,8 @@ pub fn Sample.new(take groups: List<Group>) -> Sample {
 pub fn Sample.dimensions(self) -> Size { @pooled.size() }
 
 pub fn Sample.has_gaps(self) -> Bool { @groups.any(group => group.has_gaps()) }
+
+pub fn Sample.worth(self) -> F64 { math.sum_of(@groups, group => group.worth()) }
 
 // The degrees of freedom in the pooled covariance.
 pub fn Sample.freedom(self) -> Int { @size - @groups.size }

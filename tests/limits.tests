@@ -4,7 +4,7 @@ import discriminant { Blend, Example, Options, default_blends, fit, linear, quad
 import math
 import random
 import ../demo/iris { Species }
-import ./helpers { are_near, on_a_line }
+import ./helpers { are_near, gap, on_a_line }
 
 fn equal_classes() -> List<Example<Text>> {
   on_a_line("a", [8.0, 10.0, 12.0]) + on_a_line("b", [18.0, 20.0, 22.0])
@@ -74,6 +74,22 @@ test "other blends follow the rule in README.md" {
   square = (1.0 + 1.0 / 9.0) * 16.0 / m * d * ((0.001).pow(-2.0 / d) - 1.0)
   options = Options<Int> { blends: [blend], selection: :keep_all }
   expect limits(examples, options)[0].is_near(square.sqrt(), 1e-9)
+}
+
+test "with gaps, an example counts for the share of the kept measurements that it has" {
+  var examples = List.filled_by(20, at => Example<Int> {
+    label: at / 10,
+    measurements: [F64(at % 7), F64(at % 3)],
+  })
+
+  for edit example in examples[..5] { example.measurements[1] = gap }
+  examples.push(Example { label: 1, measurements: [gap, gap] })
+
+  // The classes are worth 7.5 and 10 examples, so v is 15.5. F(2, d) has a closed form.
+  options = Options<Int> { allow_gaps: true, blends: [linear], selection: :keep_all }
+  expected =
+    [7.5, 10.0].map(n => ((1.0 + 1.0 / n) * 15.5 * ((0.001).pow(-2.0 / 14.5) - 1.0)).sqrt())
+  expect are_near(limits(examples, options), expected, 1e-9)
 }
 
 test "every class has a limit, even with more measurements than examples" {
