@@ -177,7 +177,11 @@ fn choose_measurements<Label: Key + Copy + Owned>(
   spreads_may_differ =
     options.blends.any(blend => blend.sharing is :borrow(_) and blend.shrinkage < 1.0)
   (_, sample) = rescaled(examples, members, varying, stepwise.unit_factors)
-  selected = stepwise.select(sample, spreads_may_differ).map(at => varying[at])
+  var selected = stepwise.select(sample, spreads_may_differ).map(at => varying[at])
+  if stepwise.only_screens(sample) {
+    (_, shortlist) = rescaled(examples, members, selected, stepwise.unit_factors)
+    selected = stepwise.select(shortlist, spreads_may_differ).map(at => selected[at])
+  }
 
   // The search can miss a repeat that's tiny beside the measurements that determine it.
   without_repeats(examples, selected).sorted_by(variable => variable.position)

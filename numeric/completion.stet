@@ -4,6 +4,7 @@
 // they settle.
 
 import math
+import parallel
 import ./matrix { Cholesky, Symmetric }
 import ./regression { Regression }
 import ./sample { Group, Sample }
@@ -16,6 +17,65 @@ const max_rounds = 1_000
 
 // `shares` has the fraction of each group's spread that's the pooled one.
 pub fn completed(sample: Sample, shares: [F64]) -> Sample { settle(sample, shares).sample }
+
+// Completes a sample of several groups with one spread, and says how unsure gaps leave the centers.
+pub fn for_comparing(sample: Sample) -> Sample {
+  round = settle(sample, List.filled(sample.groups.size, 1.0))
+  extras = List.filled_by(sample.groups.size, at => {
+    extra_spread(round.guesses[at].spread, round.unseen[at], sample.groups[at].size)
+  })
+
+  var result = copy round.sample
+  result.widen_center_spread(extras)
+  result
+}
+
+// With U as the unseen scatter of an average example, a center's covariance is that of whole
+// examples whose spread is wider by U + U (spread - U)^-1 U. That's the inverse of its Fisher
+// information.
+fn extra_spread(spread: Symmetric, unseen: Symmetric, count: Size) -> Symmetric {
+  size = spread.size()
+  factor =
+    Cholesky.of(Symmetric.filled_by(size, (a, b) => spread.at(a, b) - unseen.at(a, b) / F64(count)))
+  whitened = List.filled_by(size, a => {
+    var row = List.filled_by(size, b => unseen.at(a, b) / F64(count))
+    factor.whiten(edit row)
+    row
+  })
+
+  Symmetric.filled_by(
+    size,
+    (a, b) => unseen.at(a, b) / F64(count) + math.dot(whitened[a], whitened[b]),
+  )
+}
+
+// Does the job of `for_comparing` as if no variable said anything about another's gaps. That's for
+// more variables than the examples can relate, where it's also far quicker.
+pub fn for_screening(sample: Sample) -> Sample {
+  (size, variances) = (sample.dimensions(), pooled_variances(sample))
+  var result = Sample.new(sample.groups.map(group => {
+    var scatter = copy group.scatter
+    for at, count in group.counts {
+      scatter.set(
+        at,
+        at,
+        F64(count - 1) * own_variance(group, at) + F64(group.size - count) * variances[at],
+      )
+    }
+
+    group.estimated_as(group.center, scatter)
+  }))
+
+  result.widen_center_spread(sample.groups.map(group => Symmetric.filled_by(size, (a, b) => {
+    if a == b {
+      variances[a] * (F64(group.size) / F64(group.counts[a]) - 1.0)
+    } else {
+      0.0
+    }
+  })))
+
+  result
+}
 
 // What one group's gaps are predicted from.
 type Guess {
@@ -35,7 +95,7 @@ fn Guess.new(take center: List<F64>, take spread: Symmetric) -> Guess {
 }
 
 // `unseen` has the part of each group's scatter that stands for what its gaps may have been.
-type Round { sample: Sample, unseen: List<Symmetric> }
+type Round { guesses: List<Guess>, sample: Sample, unseen: List<Symmetric> }
 
 fn settle(sample: Sample, shares: [F64]) -> Round {
   variances = pooled_variances(sample)
@@ -100,21 +160,28 @@ fn never_together(groups: [Group]) -> List<List<Int>> {
 }
 
 fn Round.of(sample: Sample, guesses: [Guess]) -> Round {
-  var groups = List<Group>(), unseen = List<Symmetric>()
-  for at, group in sample.groups {
-    guess = guesses[at]
-    var points = List<List<F64>>(), sum = Symmetric.filled_by(sample.dimensions(), (_, _) => 0.0)
-    for pattern in group.patterns.value {
-      regression = Regression.on(pattern.taken, guess.spread)
-      for point in pattern.points { points.push(regression.fill(point, guess.center)) }
-      regression.add_unexplained(edit sum, F64(pattern.points.size), guess.spread)
-    }
+  fillings = parallel.filled_by(guesses.size, at => guesses[at].fill(sample.groups[at]))
+  Round {
+    sample: Sample.new(fillings.map(((group, _)) => group)),
+    guesses: copy guesses,
+    unseen: fillings.map(((_, unseen)) => unseen),
+  }
+}
 
-    groups.push(group.filled(points, sum))
-    unseen.push(sum)
+// Returns the group with the center and scatter that its points are expected to have once they're
+// whole, and the unseen part of that scatter.
+fn Guess.fill(self, group: Group) -> (Group, Symmetric) {
+  size = @center.size
+  var points = List<List<F64>>(), unseen = Symmetric.filled_by(size, (_, _) => 0.0)
+  for pattern in group.patterns.value {
+    regression = Regression.on(pattern.taken, @spread)
+    for point in pattern.points { points.push(regression.fill(point, @center)) }
+    regression.add_unexplained(edit unseen, F64(pattern.points.size), @spread)
   }
 
-  Round { sample: Sample.new(groups), unseen }
+  filled = Group.new(points)
+  scatter = Symmetric.filled_by(size, (a, b) => filled.scatter.at(a, b) + unseen.at(a, b))
+  (group.estimated_as(filled.center, scatter), unseen)
 }
 
 // A regression on many variables fits a few examples by chance, and would leave their gaps too

@@ -71,3 +71,19 @@ test "variables that were never taken together are related only through the rest
   expect spread.correlation(0, 1).is_near(0.7, 0.05) and spread.correlation(0, 2).is_near(0.7, 0.05)
   expect spread.correlation(1, 2).is_near(spread.correlation(0, 1) * spread.correlation(0, 2), 2e-3)
 }
+
+test "centers are as unsure as the values that bear on them" {
+  // A quarter of the second variable's values are taken, and the first explains 64% of its
+  // variance.
+  var rng = random.new(1)
+  sample = Sample.new(List.filled_by(2, _ => {
+    var points = correlated(edit rng, 8_000, 2, 0.8)
+    for edit point in points[2_000..] { point[1] = gap }
+    Group.new(points)
+  }))
+
+  compared = for_comparing(sample)
+  expect compared.center_spread().at(0, 0) == compared.pooled.at(0, 0)
+  expect compared.center_spread().at(1, 1).is_near(0.64 + 4.0 * 0.36, 0.1)
+  expect for_screening(sample).center_spread().at(1, 1).is_near(4.0, 0.2)
+}

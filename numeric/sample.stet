@@ -51,12 +51,9 @@ pub fn Group.new(take points: List<List<F64>>) -> Group {
   Group { size, patterns: Frozen.of(patterns), counts, center, scatter }
 }
 
-// Returns the group with the center and scatter of its points once their gaps are filled. `unseen`
-// is the scatter that the true values would be expected to add.
-pub fn Group.filled(self, take points: List<List<F64>>, unseen: Symmetric) -> Group {
-  whole = Group.new(points)
-  scatter = Symmetric.filled_by(unseen.size(), (a, b) => whole.scatter.at(a, b) + unseen.at(a, b))
-  Group { size: @size, patterns: @patterns, counts: @counts, center: whole.center, scatter }
+// Returns the same examples, with better estimates.
+pub fn Group.estimated_as(self, take center: List<F64>, take scatter: Symmetric) -> Group {
+  Group { size: @size, patterns: @patterns, counts: @counts, center, scatter }
 }
 
 pub fn without_gaps(values: [F64]) -> List<F64> { values.filter(value => not value.is_nan()) }
@@ -98,6 +95,7 @@ pub type Sample {
   // For each variable, how far each group's center is from the mean. They're weighted so that their
   // products add up to the scatter between the centers, with the same divisor as `pooled`.
   pub readonly between: List<List<F64>>,
+  widened: Symmetric? = none,
 }
 
 pub fn Sample.new(take groups: List<Group>) -> Sample {
@@ -116,6 +114,22 @@ pub fn Sample.new(take groups: List<Group>) -> Sample {
   })
 
   Sample { groups, size, pooled, between }
+}
+
+// The covariance that accounts for how far chance moves the centers. That's the pooled one, unless
+// gaps make the centers less sure than the groups' sizes suggest.
+pub fn Sample.center_spread(self) -> read Symmetric {
+  if @widened is some(spread) { spread } else { @pooled }
+}
+
+// `extras` has what gaps add to the covariance of each group's center, times the group's size.
+pub fn Sample.widen_center_spread(edit self, extras: [Symmetric]) {
+  // These are the groups' parts in the scatter that chance puts between the centers.
+  weights = @groups.map(group => (1.0 - F64(group.size) / F64(@size)) / F64(@groups.size - 1))
+  @widened = Symmetric.filled_by(@dimensions(), (a, b) => {
+    @pooled.at(a, b)
+      + math.sum_of_pairs(weights, extras, (weight, extra) => weight * extra.at(a, b))
+  })
 }
 
 pub fn Sample.dimensions(self) -> Size { @pooled.size() }

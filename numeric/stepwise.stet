@@ -5,6 +5,7 @@
 // second search adds Box's M, which sees differences between spreads.
 
 import math
+import ./completion
 import ./matrix { Cholesky, SumFactor, Symmetric }
 import ./sample { Sample }
 import ./ties
@@ -35,7 +36,24 @@ pub fn unit_factors(sample: Sample) -> List<F64> {
 // Returns the measurements to keep, starting with those that tell the centers apart.
 pub fn select(sample: Sample, spreads_may_differ: Bool) -> List<Int> {
   if sample.dimensions() == 0 { return [] }
+  if not sample.has_gaps() { return best_of(sample, spreads_may_differ) }
 
+  completed = if only_screens(sample) {
+    completion.for_screening(sample)
+  } else {
+    completion.for_comparing(sample)
+  }
+
+  best_of(completed, spreads_may_differ)
+}
+
+// Says whether the examples are too few to tell what so many measurements say about each other's
+// gaps. What's selected then needs a second search, by itself.
+pub fn only_screens(sample: Sample) -> Bool {
+  sample.has_gaps() and sample.dimensions() > sample.freedom()
+}
+
+fn best_of(sample: Sample, spreads_may_differ: Bool) -> List<Int> {
   by_centers = Criterion.of_centers(sample).search()
   if not spreads_may_differ { return by_centers }
 
@@ -68,8 +86,8 @@ fn Total.of(sample: Sample, variables: [Int]) -> Total {
 }
 
 fn Total.add(edit self, sample: Sample, variable: Int) {
-  (covariances, variance) =
-    (sample.pooled.entries(variable, @variables), sample.pooled.at(variable, variable))
+  within = sample.center_spread()
+  (covariances, variance) = (within.entries(variable, @variables), within.at(variable, variable))
   @factor.add_variable(covariances, variance, sample.between[variable])
   @variables.push(variable)
 }
@@ -78,8 +96,8 @@ fn Total.add(edit self, sample: Sample, variable: Int) {
 fn Total.determinant_ratio(self, sample: Sample, variable: Int) -> F64 {
   if @variables.find(variable) is some(at) { return @factor.sum.inverse_diagonal(at) }
 
-  (covariances, variance) =
-    (sample.pooled.entries(variable, @variables), sample.pooled.at(variable, variable))
+  within = sample.center_spread()
+  (covariances, variance) = (within.entries(variable, @variables), within.at(variable, variable))
   @factor.unexplained_variance(covariances, variance, sample.between[variable])
 }
 
@@ -108,16 +126,28 @@ type Criterion {
 type Selection { kept: List<Int>, score: F64, evidence: F64, total: Total, factors: List<Cholesky> }
 
 fn Criterion.of_centers(sample: Sample) -> Criterion {
-  terms: List<Term> = [Term { weight: -F64(sample.size), covariance: sample.pooled }]
-  surcharges = List.filled(sample.dimensions(), 0.0)
+  terms: List<Term> = [Term { weight: -F64(sample.size), covariance: sample.center_spread() }]
+  surcharges = List.filled_by(sample.dimensions(), at => gap_surcharge(sample, at))
   Criterion { sample, terms, spread_count: 1, surcharges, required: [] }
 }
 
-// Where that term is in every criterion.
-const pooled_term = 0
+// A variance that rests on fewer values is more often small by chance. So a measurement with gaps
+// has to reach the F ratio that would pay its price in a study of just those values.
+fn gap_surcharge(sample: Sample, variable: Int) -> F64 {
+  if sample.freedom_in(variable) == sample.freedom() { return 0.0 }
+
+  (own, all) = (F64(sample.freedom_in(variable)), F64(sample.freedom()))
+  needed = own / all * price_of_next(sample, own, 0.0).expm1()
+  F64(sample.size) * (needed.log1p() - price_of_next(sample, all, 0.0))
+}
 
 fn Criterion.of_centers_and_spreads(sample: Sample, take required: List<Int>) -> Criterion {
-  var terms = Criterion.of_centers(sample).terms
+  of_centers = Criterion.of_centers(sample)
+  var terms = of_centers.terms
+
+  // With no gaps, the pooled covariance is already a term.
+  if sample.has_gaps() { terms.push(Term { weight: 0.0, covariance: sample.pooled }) }
+  pooled_term = terms.size - 1
   for group in sample.groups {
     if group.freedom() == 0 { continue }
     weight = F64(group.freedom()) + borrowed_examples
@@ -130,7 +160,10 @@ fn Criterion.of_centers_and_spreads(sample: Sample, take required: List<Int>) ->
   }
 
   spread_count = sample.groups.count(group => group.freedom() > 0)
-  surcharges = List.filled_by(sample.dimensions(), at => tail_surcharge(sample, at, spread_count))
+  surcharges = List.filled_by(
+    sample.dimensions(),
+    at => of_centers.surcharges[at] + tail_surcharge(sample, at, spread_count),
+  )
   Criterion { sample, terms, spread_count, surcharges, required }
 }
 
@@ -211,16 +244,20 @@ fn Criterion.price(self, count: Int) -> F64 {
 
   var total = 0.0
   for earlier in 0..count {
-    rate = 2.0 / F64(@sample.freedom() - earlier)
     spread_parameters = F64((@spread_count - 1) * (earlier + 1))
-
-    // The evidence from centers is a logarithm, so their price has to be one too. Otherwise no
-    // measurement could pay for many small classes. This is the evidence at an F ratio of 2.
-    total += (rate * F64(@sample.groups.size - 1)).log1p()
-      + rate * (spread_parameters + luck(@sample))
+    total += price_of_next(@sample, F64(@sample.freedom() - earlier), spread_parameters)
   }
 
   total * F64(@sample.size)
+}
+
+// Returns one more measurement's price for each example, with this much freedom left.
+fn price_of_next(sample: Sample, freedom: F64, spread_parameters: F64) -> F64 {
+  rate = 2.0 / freedom
+
+  // The evidence from centers is a logarithm, so their price has to be one too. Otherwise no
+  // measurement could pay for many small classes. This is the evidence at an F ratio of 2.
+  (rate * F64(sample.groups.size - 1)).log1p() + rate * (spread_parameters + luck(sample))
 }
 
 fn Criterion.surcharge(self, kept: [Int]) -> F64 { math.sum_of(kept, at => @surcharges[at]) }

@@ -30,7 +30,7 @@ fn unfamiliar_share(model: Model<Int>, specimens: [Example<Int>]) -> F64 {
 
 test "with a fifth of the values missing, fits sort well and limits hold what was asked" {
   set_time_limit(120s)
-  (selection, least_accuracy) = (Selection.keep_all, 0.80)
+  (selection, least_accuracy) = each((Selection.stepwise, 0.77), (Selection.keep_all, 0.80))
   options = Options<Int> { allow_gaps: true, selection }
   var rng = random.new(1), accuracy = 0.0, by_default = [0.0; 2], at_ninety = [0.0; 2]
   for _ in 0..100 {
@@ -60,4 +60,81 @@ test "gaps don't make equal spreads look different, or hide different ones" {
   }
 
   expect if is_shared { shared > 0.8 } else { shared < 0.2 }
+}
+
+test "having gaps is no evidence for a class" {
+  set_time_limit(120s)
+  (selection, study_count) = each((Selection.stepwise, 60), (Selection.keep_all, 20))
+  options = Options<Text> { allow_gaps: true, priors: :equal, selection }
+  var rng = random.new(1), accuracy = 0.0
+  for _ in 0..study_count {
+    var examples =
+      cloud(edit rng, "a", 30, [0.0; 4], [1.0; 4]) + cloud(edit rng, "b", 30, [0.0; 4], [1.0; 4])
+    for edit example in examples[30..] {
+      for edit value in example.measurements[1..] {
+        if rng.chance(0.6) { value = gap }
+      }
+    }
+
+    accuracy += cross_validate(examples, options).accuracy() / F64(study_count)
+  }
+
+  expect 0.45 < accuracy < 0.55
+}
+
+// The classes are 2 standard deviations apart in the first measurement, and the rest are noise.
+fn one_useful(edit rng: random.Rng, size: Size, measurement_count: Size) -> List<Example<Text>> {
+  deviations = List.filled(measurement_count, 1.0)
+  var center = List.filled(measurement_count, 0.0)
+  var examples = cloud(edit rng, "a", size, center, deviations)
+  center[0] = 2.0
+  examples + cloud(edit rng, "b", size, center, deviations)
+}
+
+test "gaps don't make noise look useful" {
+  set_time_limit(120s)
+  (in_a, in_b) = each((0.7, 0.7), (0.9, 0.9), (0.0, 0.9))
+  var rng = random.new(1), noisy = 0
+  for _ in 0..300 {
+    var examples = one_useful(edit rng, 50, 2)
+    for edit example in examples {
+      if rng.chance(if example.label == "a" { in_a } else { in_b }) {
+        example.measurements[1] = gap
+      }
+    }
+
+    kept = fit(examples, Options<Text> { allow_gaps: true }).kept()
+    expect kept.has(0)
+    if kept.has(1) { noisy += 1 }
+  }
+
+  expect F64(noisy) / 300.0 < 0.15
+}
+
+test "noise isn't kept because one class lacks it in its small specimens" {
+  set_time_limit(120s)
+
+  // The larger count has more measurements than examples.
+  measurement_count = each(3, 130)
+  var rng = random.new(1), noisy = 0
+  for _ in 0..40 {
+    var examples = one_useful(edit rng, 60, measurement_count)
+    for edit example in examples {
+      size = example.measurements[0] - if example.label == "a" { 0.0 } else { 2.0 }
+      example.measurements[1] = 0.9 * example.measurements[0] + 0.4 * example.measurements[1]
+      if example.label == "a" and size < 0.0 { example.measurements[1] = gap }
+    }
+
+    if fit(examples, Options<Text> { allow_gaps: true }).kept().has(1) { noisy += 1 }
+  }
+
+  expect noisy <= 6
+}
+
+test "useful measurements are found through gaps, in centers and in spreads" {
+  var rng = random.new(each(0..10))
+  examples = cloud(edit rng, "a", 80, [0.0; 6], [1.0; 6])
+    + cloud(edit rng, "b", 80, [0.0, 2.0, 0.0, 0.0, 0.0, 0.0], [1.0, 1.0, 1.0, 1.0, 4.0, 1.0])
+  kept = fit(with_gaps(edit rng, examples, 0.3), Options<Text> { allow_gaps: true }).kept()
+  expect kept.has(1) and kept.has(4) and kept.size <= 3
 }
