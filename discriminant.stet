@@ -15,9 +15,10 @@ import ./numeric/blending
 import ./numeric/density { Density }
 import ./numeric/directions
 import ./numeric/matrix { Cholesky, Symmetric }
+import ./numeric/partial_repeats
 import ./numeric/prediction
 import ./numeric/repeats
-import ./numeric/sample { Group, Sample, without_gaps }
+import ./numeric/sample { Group, Sample, is_blank, without_gaps }
 import ./numeric/scale { Scale }
 import ./numeric/stepwise
 

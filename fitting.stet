@@ -219,7 +219,7 @@ fn without_repeats<Label: Key + Copy + Owned>(
     repeats.Column { rounding: scale.rounding(values), values }
   })
 
-  repeats.independent(columns).map(at => variables[at])
+  partial_repeats.independent(columns).map(at => variables[at])
 }
 
 // Multiplies each variable's unit by a factor, and returns the sample in those units.
@@ -249,6 +249,3 @@ fn sample_of<Label: Key + Copy + Owned>(
     Group.new(points)
   }))
 }
-
-// Says whether a point is all gaps. It then tells nothing of its class's center or spread.
-fn is_blank(point: [F64]) -> Bool { not point.is_empty() and point.all(value => value.is_nan()) }

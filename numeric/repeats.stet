@@ -9,6 +9,13 @@ import ./matrix
 // One measurement of every example in standard units, and how far rounding may have moved a value.
 pub data Column { values: List<F64>, rounding: F64 }
 
+// Keeps just some of the examples, and centers them again.
+pub fn Column.in_rows(self, rows: [Int]) -> Column {
+  values = rows.map(row => @values[row])
+  mean = math.exact_sum(values) / F64(values.size)
+  Column { values: values.map(value => value - mean), rounding: @rounding }
+}
+
 // Values that have lost nearly all their digits could excuse any misfit, so this is the most that's
 // put down to rounding, in standard units.
 const max_rounding = 1e-3
@@ -19,7 +26,16 @@ pub fn independent(take columns: List<Column>) -> List<Int> {
 
   // With so few examples, any column could be fitted exactly.
   if not has_more_distinct_examples(columns) { return List.filled_by(count, at => at) }
+  undetermined(columns)
+}
 
+// Says whether the earlier columns determine the last, however few the examples are.
+pub fn ends_in_a_repeat(take columns: List<Column>) -> Bool {
+  last = columns.size - 1
+  not undetermined(columns).has(last)
+}
+
+fn undetermined(take columns: List<Column>) -> List<Int> {
   var kept = List<Int>(), earlier = List<Remainder>()
   for at, column in take columns {
     remainder = Remainder.of(column, earlier)

@@ -58,6 +58,11 @@ pub fn Group.estimated_as(self, take center: List<F64>, take scatter: Symmetric)
 
 pub fn without_gaps(values: [F64]) -> List<F64> { values.filter(value => not value.is_nan()) }
 
+// Says whether a point is all gaps. It then tells nothing of its class's center or spread.
+pub fn is_blank(point: [F64]) -> Bool {
+  not point.is_empty() and point.all(value => value.is_nan())
+}
+
 fn patterns_of(points: [List<F64>]) -> List<Pattern> {
   var by_taken = Map<List<Int>, List<List<F64>>>()
   for point in points {

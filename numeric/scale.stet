@@ -37,6 +37,12 @@ pub fn Scale.restore_length(self, length: F64) -> F64 { (length * @deviation).ld
 // allows for nine roundings at the size of the largest, and for a trillionth of the spread, since
 // the values may have been larger in some earlier units.
 pub fn Scale.rounding(self, positions: [F64]) -> F64 {
-  largest = positions.map(position => (position + @mean / @deviation).abs()).max() else 0.0
+  var largest = 0.0
+  for position in positions {
+    if not position.is_nan() {
+      largest = max(largest, (position + @mean / @deviation).abs())
+    }
+  }
+
   1e-15 * largest + 1e-12
 }
