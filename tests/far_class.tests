@@ -3,7 +3,7 @@
 import discriminant { Example, Options, Selection, cross_validate, fit, linear }
 import math
 import random
-import ./helpers { cloud }
+import ./helpers { cloud, with_gaps }
 
 // Each class has its center plus -1, 0 or 1 in each measurement.
 fn three_near_one_far(far: F64) -> List<Example<Text>> {
@@ -86,6 +86,21 @@ test "near classes are told apart wherever others lie, up to ten billion spreads
   var rng = random.new(seed)
   examples = with_far_classes(edit rng)
   model = fit(examples, Options<Text> { selection: Selection.all[rng.below(2)], limit: :unlimited })
+  for example in examples {
+    expect model.classify(example.measurements).decision == :label(example.label)
+  }
+}
+
+test "near classes are told apart beside far ones, when the examples have gaps" (seed: u32) {
+  var rng = random.new(seed)
+  examples = with_far_classes(edit rng)
+  options = Options<Text> {
+    allow_gaps: true,
+    selection: Selection.all[rng.below(2)],
+    limit: :unlimited,
+  }
+
+  model = fit(with_gaps(edit rng, examples, 0.15), options)
   for example in examples {
     expect model.classify(example.measurements).decision == :label(example.label)
   }

@@ -3,7 +3,7 @@
 import discriminant { Example, Options, Selection, Verdict, cross_validate, fit, linear, quadratic }
 import math
 import random
-import ./helpers { cloud }
+import ./helpers { cloud, gap }
 
 type Kind = ash | elm | oak
 
@@ -86,6 +86,42 @@ test "any finite measurements get sound answers" (
   examples =
     rows.map(((label, values)) => Example { label, measurements: values.map(value => F64(value)) })
   expect_sound_answers(examples, options_for(method, selection), specimen.map(value => F64(value)))
+}
+
+test "examples on a coarse grid with gaps get sound answers" (
+  rows: List<(Kind, [Level?; 4])>,
+  specimen: [Level?; 4],
+  method: Method,
+  selection: Selection,
+) {
+  set_time_limit(120s)
+  examples = rows.map(((label, levels)) => Example {
+    label,
+    measurements: levels.map(level => if level is some(value) { F64(value) } else { gap }),
+  })
+
+  options = Options { ..options_for(method, selection), allow_gaps: true }
+  expect_sound_answers(examples, options, specimen.map(level => if level is some(value) {
+    F64(value)
+  } else {
+    gap
+  }))
+}
+
+test "any finite measurements with gaps get sound answers" (
+  rows: List<(Kind, [Finite?; 3])>,
+  specimen: [Finite?; 3],
+  method: Method,
+  selection: Selection,
+) {
+  set_time_limit(120s)
+  examples = rows.map(((label, values)) => Example {
+    label,
+    measurements: values.map(value => F64(value else gap)),
+  })
+
+  options = Options { ..options_for(method, selection), allow_gaps: true }
+  expect_sound_answers(examples, options, specimen.map(value => F64(value else gap)))
 }
 
 test "many collinear measurements get sound answers" {

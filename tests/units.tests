@@ -1,8 +1,8 @@
 // The units that a user measures in don't change an answer.
 
-import discriminant { Example, Options, cross_validate, fit }
+import discriminant { Example, Options, Selection, cross_validate, fit }
 import random
-import ./helpers { are_near, cloud, on_a_line }
+import ./helpers { are_near, cloud, on_a_line, with_gaps }
 
 // With a `direction` of -1, the second measurement's scale also runs backward.
 fn in_other_units(measurements: [F64], direction: F64) -> List<F64> {
@@ -42,6 +42,31 @@ test "a change of units changes no verdict" (seed: u32) {
     expect assessment.probability.is_near(after.assessments[at].probability, 1e-8)
     expect assessment.distance.is_near(after.assessments[at].distance, 1e-7)
   }
+}
+
+test "a change of units changes no verdict or position, where there are gaps" (
+  seed: u32,
+  selection: Selection,
+) {
+  var rng = random.new(seed)
+  examples = with_gaps(edit rng, three_classes(edit rng), 0.25)
+  options = Options<Text> { allow_gaps: true, selection }
+  (model, converted) = (fit(examples, options), fit(all_in_other_units(examples, 1.0), options))
+  mirrored = fit(all_in_other_units(examples, -1.0), options)
+  expect [converted, mirrored].all(
+    other => other.kept() == model.kept() and other.blend == model.blend
+  )
+
+  specimen = examples[0].measurements.map(value => value + rng.normal())
+  (before, after) = (model.classify(specimen), mirrored.classify(in_other_units(specimen, -1.0)))
+  expect before.decision == after.decision
+  for at, assessment in before.assessments {
+    expect assessment.probability.is_near(after.assessments[at].probability, 1e-7)
+    expect assessment.distance.is_near(after.assessments[at].distance, 1e-6)
+  }
+
+  position = converted.projection().place(in_other_units(specimen, 1.0))
+  expect are_near(model.projection().place(specimen), position, 1e-6)
 }
 
 test "a change of units changes no axis or position" (seed: u32) {
