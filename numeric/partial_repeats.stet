@@ -35,7 +35,7 @@ pub fn independent(take columns: List<Column>) -> List<Int> {
   var kept = List<Int>()
   for at in all {
     if whole.has(at) and not unrepeated.has(at) { continue }
-    suspects = if spread is some(known) { by_promise(known, at, kept) } else { kept }
+    suspects = if spread is some(known) { by_promise(known, at, kept) } else { copy kept }
     if not is_repeat(columns, at, testable(columns, at, suspects)) { kept.push(at) }
   }
 
