@@ -15,6 +15,14 @@ const tolerance = 1e-5
 // Only what the examples hardly bear on is still moving by then.
 const max_rounds = 1_000
 
+// A leap multiplies rounding errors by the square of its length. So leaps are only for what hasn't
+// settled in this many rounds, and for spreads that are well clear of the variance floor.
+const plain_rounds = 50
+const least_leftover = 1e4 * matrix.variance_floor
+
+// The longest leap is 2 to this power.
+const max_leap_power = 12
+
 // `shares` has the fraction of each group's spread that's the pooled one.
 pub fn completed(sample: Sample, shares: [F64]) -> Sample { settle(sample, shares).sample }
 
@@ -106,7 +114,7 @@ fn settle(sample: Sample, shares: [F64]) -> Round {
     if shares[at] == 0.0 { never_together(sample.groups[at..at + 1]) } else { in_any }
   })
 
-  var rounds = 0
+  var trail = List<List<Guess>>(), rounds = 0
   loop {
     round = Round.of(sample, guesses)
     next = List.filled_by(shares.size, at => {
@@ -118,7 +126,75 @@ fn settle(sample: Sample, shares: [F64]) -> Round {
       return round
     }
 
-    guesses = next
+    if rounds >= plain_rounds { trail.push(next) }
+    guesses = if trail.size == 3 { leap(trail[0], trail[1], trail[2]) } else { next }
+    if trail.size == 3 { trail.clear() }
+  }
+}
+
+// Where a variable is mostly gaps, each round goes only a little of the way. This follows the curve
+// through three rounds' guesses, by the SQUAREM method of Varadhan and Roland (2008).
+fn leap(first: [Guess], second: [Guess], third: [Guess]) -> List<Guess> {
+  var step = 0.0, bend = 0.0
+  for at, last in third {
+    (a, b, c) = (first[at].in_units_of(last), second[at].in_units_of(last), last.in_units_of(last))
+    for entry in 0..a.size {
+      step += (b[entry] - a[entry]).powi(2)
+      bend += (c[entry] - 2.0 * b[entry] + a[entry]).powi(2)
+    }
+  }
+
+  // Only a few lengths are tried, so that rounding errors don't steer the path. They aren't whole,
+  // as the best length for a few examples often is.
+  for power in reverse 1..=max_leap_power {
+    length = (0.987).ldexp(power)
+    if length * length * bend > step { continue }
+    leaped = List.filled_by(third.size, at => Guess.along(first[at], second[at], third[at], length))
+    if every at, guess in leaped { guess.is_safe_after(third[at]) } { return leaped }
+  }
+
+  copy third
+}
+
+fn Guess.in_units_of(self, other: Guess) -> List<F64> {
+  deviations = List.filled_by(@center.size, at => other.spread.deviation(at))
+  var entries = List<F64>()
+  for a, deviation in deviations {
+    entries.push((@center[a] - other.center[a]) / deviation)
+    for b in 0..=a { entries.push(@spread.at(a, b) / (deviation * deviations[b])) }
+  }
+
+  entries
+}
+
+fn Guess.along(first: Guess, second: Guess, third: Guess, length: F64) -> Guess {
+  size = first.center.size
+  Guess.new(
+    List.filled_by(
+      size,
+      at => on_curve(first.center[at], second.center[at], third.center[at], length),
+    ),
+    Symmetric.filled_by(
+      size,
+      (a, b) => on_curve(
+        first.spread.at(a, b),
+        second.spread.at(a, b),
+        third.spread.at(a, b),
+        length,
+      ),
+    ),
+  )
+}
+
+fn on_curve(first: F64, second: F64, third: F64, length: F64) -> F64 {
+  first + length * (2.0 * (second - first) + length * ((third - second) - (second - first)))
+}
+
+// A leap could overshoot to a matrix that's no covariance. Its factor would then be flat.
+fn Guess.is_safe_after(self, last: Guess) -> Bool {
+  every at, leftover in @leftovers {
+    0.5 < leftover / last.leftovers[at] < 2.0
+      and leftover > least_leftover * max(@spread.at(at, at), 1.0)
   }
 }
 
@@ -223,12 +299,11 @@ fn unlink(edit spread: Symmetric, variable: Int, strangers: [Int]) {
 }
 
 fn Guess.is_near(self, other: Guess) -> Bool {
-  deviations = List.filled_by(@center.size, at => @spread.deviation(at))
-  every a, deviation in deviations {
-    @center[a].is_near(other.center[a], tolerance * deviation)
-      and (@leftovers[a] / other.leftovers[a]).is_near(1.0, 100.0 * tolerance)
-      and every b in 0..=a {
-        @spread.at(a, b).is_near(other.spread.at(a, b), tolerance * deviation * deviations[b])
-      }
-  }
+  (own, others) = (@in_units_of(self), other.in_units_of(self))
+
+  // A close relation hardly shows in the entries, and its leftovers have fewer exact digits.
+  (every at, entry in own { entry.is_near(others[at], tolerance) })
+    and every at, leftover in @leftovers {
+      (leftover / other.leftovers[at]).is_near(1.0, 100.0 * tolerance)
+    }
 }

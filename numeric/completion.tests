@@ -44,6 +44,18 @@ test "with many examples, the estimates are the textbook ones" {
   expect sample.pooled.at(1, 1).is_near(left + slope * slope * variance, 2e-3)
 }
 
+test "the estimates settle even where few values were taken, and only the largest" {
+  var rng = random.new(1), points = correlated(edit rng, 20_000, 2, 0.95)
+  (least, chance) = each((2.0, 1.0), (-9.0, 0.002))
+  for edit point in points {
+    if point[0] < least or not rng.chance(chance) { point[1] = gap }
+  }
+
+  sample = alone(points)
+  expect sample.groups[0].center[1].is_near(0.0, 0.2)
+  expect sample.pooled.correlation(0, 1).is_near(0.95, 0.03)
+}
+
 test "gaps don't make a small group look tighter" {
   var rng = random.new(1), variance = 0.0
   correlation = each(0.0, 0.7)
