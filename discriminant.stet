@@ -18,7 +18,7 @@ import ./numeric/matrix { Cholesky, Symmetric }
 import ./numeric/partial_repeats
 import ./numeric/prediction
 import ./numeric/repeats
-import ./numeric/sample { Group, Sample, is_blank, without_gaps }
+import ./numeric/sample { Group, Sample, is_blank, without_gaps, worth_of }
 import ./numeric/scale { Scale }
 import ./numeric/stepwise
 

@@ -41,6 +41,8 @@ pub fn fit<Label: Key + Copy + Owned>(
 
   claim if succeeds { result.has_limits_of(options.limit) }
 
+  claim if succeeds { result.allows_gaps == options.allow_gaps }
+
   claim if succeeds { result.has_costs_of(options) }
 
   // No label is left out of the comparison of costs and distances, and none is made up.
@@ -95,6 +97,8 @@ fn estimate<Label: Key + Copy + Owned>(
   options: Options<Label>,
 ) -> Model<Label> {
   claim result.has_classes_of(examples)
+  claim result.has_limits_of(options.limit)
+  claim if options.prices_each_pair_once() { result.has_costs_of(options) }
 
   members = members_by_label(examples)
   chosen = choose_measurements(examples, members, options)
@@ -110,7 +114,6 @@ fn estimate<Label: Key + Copy + Owned>(
   if sample.has_gaps() { sample = blending.completed(blend.sharing, sample) }
 
   labels = members.keys()
-  pooled_freedom = sample.worth() - F64(labels.size)
   log_priors = options.priors.logs(members)
   densities = List.filled_by(labels.size, at => {
     group = sample.groups[at]
@@ -119,27 +122,15 @@ fn estimate<Label: Key + Copy + Owned>(
 
   Model {
     measurement_count: examples[0].measurements.size,
-    classes: List.filled_by(labels.size, at => {
-      group = sample.groups[at]
-      basis = prediction.Basis {
-        dimensions: variables.size,
-        example_count: group.worth(),
-        pooled_freedom,
-        shared_fraction: blending.shared_fraction(blend, group),
-        shrinkage: blend.shrinkage,
-      }
-
-      example_count = members.get(labels[at])?.size else panic("every label has members")
-      Class.new(
-        labels[at],
-        example_count,
-        group.counts,
-        densities[at],
-        basis,
-        options.limit,
-        variables,
-      )
-    }),
+    classes: classes_of(
+      labels,
+      members.map((_, positions) => positions.size),
+      densities,
+      sample,
+      blend,
+      options.limit,
+      variables,
+    ),
     blend,
     variables,
     densities: Frozen.of(densities),
@@ -148,6 +139,40 @@ fn estimate<Label: Key + Copy + Owned>(
     costs: options.cost_table(labels),
     pooled: blending.covariance(Blend { ..blend, sharing: :pooled }, sample.groups[0], sample),
   }
+}
+
+fn classes_of<Label: Key + Copy + Owned>(
+  labels: [Label],
+  sizes: [Size],
+  densities: [Density],
+  sample: Sample,
+  blend: Blend,
+  limit: Limit,
+  variables: [Variable],
+) -> List<Class<Label>> {
+  claim result.size == labels.size and every at, class in result { class.label == labels[at] }
+  claim every class in result {
+    identical(class.basis, shown_basis(class, result, blend, variables.size))
+      and identical(F64(class.distance_limit), limit.as_distance(class.basis))
+  }
+
+  worths = List.filled_by(labels.size, at => worth_of(sample.groups[at].counts, sizes[at]))
+  pooled_freedom = math.exact_sum(worths) - F64(labels.size)
+  classes = List.filled_by(labels.size, at => {
+    group = sample.groups[at]
+    basis = prediction.Basis {
+      dimensions: variables.size,
+      example_count: worths[at],
+      pooled_freedom,
+      shared_fraction: blending.shared_fraction(blend, group),
+      shrinkage: blend.shrinkage,
+    }
+
+    Class.new(labels[at], sizes[at], group.counts, densities[at], basis, limit, variables)
+  })
+
+  prove identical(worths_of(classes), worths)
+  classes
 }
 
 // Returns the positions of each label's examples, with the labels in order of first appearance.
@@ -195,7 +220,7 @@ fn varying_measurements<Label: Key + Copy + Owned>(
   var variables = List<Variable>()
   for position in 0..examples[0].measurements.size {
     var values = examples.map(example => example.measurements[position])
-    if values.any(value => value.is_nan()) {
+    if has_gap(values) {
       counts = members.map((_, positions) => positions.count(at => not values[at].is_nan()))
       if counts.has(0) or counts.all(count => count == 1) { continue }
       values = without_gaps(values)
@@ -244,7 +269,8 @@ fn sample_of<Label: Key + Copy + Owned>(
   variables: [Variable],
 ) -> Sample {
   Sample.new(members.map((_, positions) => {
-    var points = positions.map(at => standardize(examples[at].measurements, variables))
+    var points =
+      positions.map(at => standardize(values_of(examples[at].measurements, variables), variables))
     points.retain(point => not is_blank(point))
     Group.new(points)
   }))

@@ -30,31 +30,48 @@ spec fn Model.has_costs_of(self, options: Options<Label>) -> Bool {
   }
 }
 
-// The limit that was asked for. A coverage goes by the number of measurements, and by that class's
-// own size and share of the pooled spread.
+// The limit that was asked for, for a specimen with this many of the kept measurements.
 spec fn Model.asked_limit(self, limit: Limit, class: Class<Label>, dimensions: Int) -> F64 {
   match limit {
-    :coverage(fraction) => prediction.limit(fraction, prediction.Basis {
-      dimensions,
-      example_count: class.worth(),
-      pooled_freedom: math.sum(@classes.map(each => each.worth())) - F64(@classes.size),
-      shared_fraction: class.shared_fraction,
-      shrinkage: @blend.shrinkage,
-    })
+    :coverage(fraction) =>
+      prediction.limit(fraction, shown_basis(class, @classes, @blend, dimensions))
     :distance(distance) => distance
     :unlimited => F64.max_value()
   }
 }
 
+// A coverage goes by a class's own size and share of the pooled spread, as the model shows them.
+spec fn shown_basis<Label: Key + Copy + Owned>(
+  class: Class<Label>,
+  classes: [Class<Label>],
+  blend: Blend,
+  dimensions: Int,
+) -> prediction.Basis {
+  prediction.Basis {
+    dimensions,
+    example_count: class.worth(),
+    pooled_freedom: math.exact_sum(worths_of(classes)) - F64(classes.size),
+    shared_fraction: class.shared_fraction,
+    shrinkage: blend.shrinkage,
+  }
+}
+
+spec fn worths_of<Label: Key + Copy + Owned>(classes: [Class<Label>]) -> [F64] {
+  classes.map(class => class.worth())
+}
+
 // How many of a class's examples have a kept measurement, on average over those.
 spec fn Class.worth(self) -> F64 {
   if @taken_counts.is_empty() { return F64(@example_count) }
-  F64(@taken_counts.sum()) / F64(@taken_counts.size)
+  math.sum(@taken_counts.map(count => F64(count))) / F64(@taken_counts.size)
 }
 
+// Each class has the limit that was asked for, and what it takes to work out those for fewer
+// measurements.
 spec fn Model.has_limits_of(self, limit: Limit) -> Bool {
-  every class in @classes {
+  identical(@limit, limit) and every class in @classes {
     identical(F64(class.distance_limit), @asked_limit(limit, class, @kept().size))
+      and identical(class.basis, shown_basis(class, @classes, @blend, @kept().size))
   }
 }
 
@@ -66,19 +83,31 @@ spec fn Model.has_classes_of(self, examples: [Example<Label>]) -> Bool {
 // A measurement that the model uses, and its position among a specimen's measurements.
 type Variable { position: Size, scale: Scale }
 
-fn standardize(measurements: [F64], variables: [Variable]) -> List<F64> {
-  variables.map(variable => variable.scale.standardize(measurements[variable.position]))
+fn values_of(measurements: [F64], variables: [Variable]) -> List<F64> {
+  variables.map(variable => measurements[variable.position])
 }
 
-fn has_gap(measurements: [F64], variables: [Variable]) -> Bool {
-  variables.any(variable => measurements[variable.position].is_nan())
+// Takes a value for each variable. A gap stays NaN.
+fn standardize(take values: List<F64>, variables: [Variable]) -> List<F64> {
+  claim result.size == old values.size
+
+  for at, variable in variables { values[at] = variable.scale.standardize(values[at]) }
+  values
 }
 
-// Returns where in `variables` the measurements that were taken are.
-fn taken_among(measurements: [F64], variables: [Variable]) -> List<Int> {
-  List
-    .filled_by(variables.size, at => at)
-    .filter(at => not measurements[variables[at].position].is_nan())
+fn has_gap(values: [F64]) -> Bool { values.any(value => value.is_nan()) }
+
+// Returns the places of the values that aren't gaps.
+fn taken_among(values: [F64]) -> List<Int> {
+  claim every at in result { 0 <= at < values.size and not values[at].is_nan() }
+  claim every at, value in values { value.is_nan() or result.has(at) }
+
+  var taken = List<Int>()
+  for at, value in values {
+    if not value.is_nan() { taken.push(at) }
+  }
+
+  taken
 }
 
 // Returns the positions of the measurements that weren't dropped, in rising order.
@@ -225,8 +254,21 @@ pub fn Model.classify(self, measurements: [F64]) -> Verdict<Label> fails Specime
       == every each in result.assessments { each.distance > each.distance_limit }
   }
 
+  // It uses every kept measurement that was taken, and no other.
   claim if succeeds {
-    result.used == @kept().filter(position => not measurements[position].is_nan())
+    (every position in result.used {
+      @kept().has(position) and not measurements[position].is_nan()
+    })
+      and every position in @kept() { measurements[position].is_nan() or result.used.has(position) }
+  }
+
+  claim if succeeds {
+    every at, class in @classes {
+      identical(
+        F64(result.assessments[at].distance_limit),
+        class.limit_for(result.used.size, @limit),
+      )
+    }
   }
 
   claim if succeeds and result.decision is :label(label) { is_cheapest(label, result.assessments) }
@@ -264,6 +306,22 @@ pub proof fn expected_costs_are_the_given_ones(
   }
 }
 
+// The limits that a verdict shows are those that were asked for, for the measurements that it used.
+pub proof fn shown_limits_are_the_asked_ones(
+  examples: [Example<Int>],
+  options: Options<Int>,
+  specimen: [F64],
+) {
+  claim if fit(examples, options) returns model and model.classify(specimen) returns verdict {
+    every at, class in model.classes {
+      identical(
+        F64(verdict.assessments[at].distance_limit),
+        model.asked_limit(options.limit, class, verdict.used.size),
+      )
+    }
+  }
+}
+
 // Specimens that differ only in dropped measurements get the same verdict.
 pub proof fn dropped_measurements_are_ignored(model: Model<Int>, a: [F64], b: [F64]) {
   require a.size == b.size
@@ -275,17 +333,25 @@ pub proof fn dropped_measurements_are_ignored(model: Model<Int>, a: [F64], b: [F
 }
 
 fn Model.verdict(self, measurements: [F64]) -> Verdict<Label> {
-  if not has_gap(measurements, @variables) {
-    assessments = @assess(standardize(measurements, @variables), @densities.value)
+  @verdict_on(values_of(measurements, @variables))
+}
+
+// Takes just the kept measurements.
+fn Model.verdict_on(self, take values: List<F64>) -> Verdict<Label> {
+  if not has_gap(values) {
+    assessments = @assess(standardize(values, @variables), @densities.value)
     return Verdict { decision: decide(assessments), assessments, used: @kept() }
   }
 
-  taken = taken_among(measurements, @variables)
-  variables = taken.map(at => @variables[at])
-  densities = @densities.map(each => each.restricted_to(taken))
-  assessments = @assess(standardize(measurements, variables), densities)
-  used = variables.map(variable => variable.position)
-  Verdict { decision: decide(assessments), assessments, used }
+  taken = taken_among(values)
+  point = standardize(values, @variables)
+  assessments =
+    @assess(taken.map(at => point[at]), @densities.map(each => each.restricted_to(taken)))
+  Verdict {
+    decision: decide(assessments),
+    assessments,
+    used: taken.map(at => @variables[at].position),
+  }
 }
 
 spec fn has_expected_costs<Label: Key + Copy + Owned>(
@@ -304,6 +370,9 @@ fn Model.assess(self, point: [F64], densities: [Density]) -> List<Assessment<Lab
   claim result.size == @classes.size
     and every at, class in @classes { result[at].label == class.label }
   claim has_expected_costs(result, @costs)
+  claim every at, class in @classes {
+    identical(F64(result[at].distance_limit), class.limit_for(point.size, @limit))
+  }
 
   squares = densities.map(each => each.squared_distance(point))
   probabilities = density.probabilities(densities, point, squares)
@@ -311,6 +380,7 @@ fn Model.assess(self, point: [F64], densities: [Density]) -> List<Assessment<Lab
   for at, class in @classes {
     invariant every done, each in assessments {
       each.label == @classes[done].label
+        and identical(F64(each.distance_limit), @classes[done].limit_for(point.size, @limit))
         and identical(each.probability, probabilities[done])
         and identical(each.expected_cost, mean_cost(@costs[done], probabilities))
     }

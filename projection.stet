@@ -94,7 +94,7 @@ pub fn Projection.place(self, measurements: [F64]) -> List<F64> fails SpecimenEr
 
   // A usable specimen is only refused if its position overflows.
   claim if succeeds or fails :too_far_to_place {
-    position = @position_of(@point_of(measurements))
+    position = @position_of(@point_of(values_of(measurements, @variables)))
     if every value in position { value.is_finite() } {
       succeeds and identical(result, position)
     } else {
@@ -103,22 +103,23 @@ pub fn Projection.place(self, measurements: [F64]) -> List<F64> fails SpecimenEr
   }
 
   check_specimen(measurements, @measurement_count, @variables, @allows_gaps)
-  position = @position_of(@point_of(measurements))
+  position = @position_of(@point_of(values_of(measurements, @variables)))
   if not position.all(value => value.is_finite()) { fail :too_far_to_place }
   position
 }
 
-fn Projection.point_of(self, measurements: [F64]) -> List<F64> {
-  if not has_gap(measurements, @variables) { return standardize(measurements, @variables) }
+// Takes just the kept measurements.
+fn Projection.point_of(self, take values: List<F64>) -> List<F64> {
+  if not has_gap(values) { return standardize(values, @variables) }
 
-  taken = taken_among(measurements, @variables)
-  values = standardize(measurements, taken.map(at => @variables[at]))
-  density.expected_point(@densities.value, taken, values)
+  taken = taken_among(values)
+  point = standardize(values, @variables)
+  density.expected_point(@densities.value, taken, taken.map(at => point[at]))
 }
 
-fn Projection.position_of(self, point: [F64]) -> List<F64> {
-  offset = List.filled_by(point.size, at => (point[at] - @origin[at]) / @deviations[at])
-  @axes.map(axis => math.dot(axis.weights, offset))
+fn Projection.position_of(self, take point: List<F64>) -> List<F64> {
+  for at, edit value in point { value = (value - @origin[at]) / @deviations[at] }
+  @axes.map(axis => math.dot(axis.weights, point))
 }
 
 // Specimens that differ only in dropped measurements get the same position.

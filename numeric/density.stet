@@ -48,7 +48,9 @@ pub fn probabilities(classes: [Density], point: [F64], squares: [F64]) -> List<F
   // Otherwise rounding, and so the units, would pick the label of a specimen between two classes.
   logs = ties.level(logs)
   for at, class in classes { logs[at] += class.log_prior }
-  normalize_logs(logs).map(log => log.exp())
+  var answers = normalize_logs(logs)
+  for edit answer in answers { answer = answer.exp() }
+  answers
 }
 
 // Returns the whole point that has these taken values. Each gap gets what every class predicts for

@@ -73,10 +73,13 @@ fn patterns_of(points: [List<F64>]) -> List<Pattern> {
   by_taken.map((taken, alike) => Pattern { taken, points: alike })
 }
 
-// Returns how many whole examples the group is worth. Each counts for its share of the variables.
-pub fn Group.worth(self) -> F64 {
-  if @counts.is_empty() { F64(@size) } else { F64(@counts.sum()) / F64(@counts.size) }
+// Returns how many whole examples a group is worth. Each counts for its share of the variables.
+pub fn worth_of(counts: [Int], size: Size) -> F64 {
+  if counts.is_empty() { return F64(size) }
+  math.sum(counts.map(count => F64(count))) / F64(counts.size)
 }
+
+pub fn Group.worth(self) -> F64 { worth_of(@counts, @size) }
 
 // The degrees of freedom in its scatter, since one example goes to finding the center.
 pub fn Group.freedom(self) -> Int { @size - 1 }
@@ -141,7 +144,7 @@ pub fn Sample.dimensions(self) -> Size { @pooled.size() }
 
 pub fn Sample.has_gaps(self) -> Bool { @groups.any(group => group.has_gaps()) }
 
-pub fn Sample.worth(self) -> F64 { math.sum_of(@groups, group => group.worth()) }
+pub fn Sample.worth(self) -> F64 { math.sum(@groups.map(group => group.worth())) }
 
 // The degrees of freedom in the pooled covariance.
 pub fn Sample.freedom(self) -> Int { @size - @groups.size }
