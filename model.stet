@@ -19,7 +19,7 @@ pub type Model<Label: Key + Copy + Owned> {
   pooled: Symmetric,
 }
   claim @costs.size == @classes.size and every row in @costs { row.size == @classes.size }
-  claim @densities.size == @classes.size
+  claim @densities.size == @classes.size and not @classes.is_empty()
 
 // The model prices each pair of its classes as the options do.
 spec fn Model.has_costs_of(self, options: Options<Label>) -> Bool {
@@ -271,6 +271,11 @@ pub fn Model.classify(self, measurements: [F64]) -> Verdict<Label> fails Specime
     }
   }
 
+  // A specimen isn't called a stranger for having no measurements.
+  claim if succeeds and result.used.is_empty() {
+    result.decision is :label(_) and every each in result.assessments { each.distance == 0.0 }
+  }
+
   claim if succeeds and result.decision is :label(label) { is_cheapest(label, result.assessments) }
 
   // Each label's costs are weighted by the probabilities that the verdict shows.
@@ -370,6 +375,10 @@ fn Model.assess(self, point: [F64], densities: [Density]) -> List<Assessment<Lab
   claim result.size == @classes.size
     and every at, class in @classes { result[at].label == class.label }
   claim has_expected_costs(result, @costs)
+  claim if point.is_empty() {
+    every each in result { each.distance == 0.0 }
+  }
+
   claim every at, class in @classes {
     identical(F64(result[at].distance_limit), class.limit_for(point.size, @limit))
   }
@@ -382,6 +391,7 @@ fn Model.assess(self, point: [F64], densities: [Density]) -> List<Assessment<Lab
       each.label == @classes[done].label
         and identical(F64(each.distance_limit), @classes[done].limit_for(point.size, @limit))
         and identical(each.probability, probabilities[done])
+        and identical(each.distance, squares[done].sqrt())
         and identical(each.expected_cost, mean_cost(@costs[done], probabilities))
     }
 

@@ -129,6 +129,8 @@ pub fn Cholesky.unwhiten_direction(self, take direction: List<F64>) -> List<F64>
 
 // Returns the squared Mahalanobis distance between two points, or infinity if that overflows.
 pub fn Cholesky.squared_distance(self, point: [F64], center: [F64]) -> F64 {
+  claim if point.is_empty() { result == 0.0 }
+
   var offset = difference(point, center)
   @whiten(edit offset)
   squared = math.dot(offset, offset)
