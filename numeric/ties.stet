@@ -24,11 +24,12 @@ pub fn first_best(scores: [F64], example_count: Int) -> Int {
 pub fn level(scores: [F64]) -> List<F64> {
   require not scores.is_empty()
 
-  leveled = scores.map(score => {
+  var leveled = scores.map(score => {
     scores.first_where(other => score - margin <= other <= score + margin)
       else panic("a score ties with itself")
   })
 
   best = leveled.max() else panic("there's a score")
-  leveled.map(score => score - best)
+  for edit score in leveled { score -= best }
+  leveled
 }
