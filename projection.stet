@@ -94,7 +94,7 @@ pub fn Projection.place(self, measurements: [F64]) -> List<F64> fails SpecimenEr
 
   // A usable specimen is only refused if its position overflows.
   claim if succeeds or fails :too_far_to_place {
-    position = @position_of(@point_of(values_of(measurements, @variables)))
+    position = @position_of(values_of(measurements, @variables))
     if every value in position { value.is_finite() } {
       succeeds and identical(result, position)
     } else {
@@ -103,23 +103,27 @@ pub fn Projection.place(self, measurements: [F64]) -> List<F64> fails SpecimenEr
   }
 
   check_specimen(measurements, @measurement_count, @variables, @allows_gaps)
-  position = @position_of(@point_of(values_of(measurements, @variables)))
+  position = @position_of(values_of(measurements, @variables))
   if not position.all(value => value.is_finite()) { fail :too_far_to_place }
   position
 }
 
 // Takes just the kept measurements.
-fn Projection.point_of(self, take values: List<F64>) -> List<F64> {
-  if not has_gap(values) { return standardize(values, @variables) }
+fn Projection.position_of(self, take values: List<F64>) -> List<F64> {
+  if has_gap(values) {
+    taken = taken_among(values)
+    point = standardize(values, @variables)
+    values = density.expected_point(@densities.value, taken, taken.map(at => point[at]))
+    for at, edit value in values { value = @offset(at, value) }
+  } else {
+    for at, edit value in values { value = @offset(at, @variables[at].scale.standardize(value)) }
+  }
 
-  taken = taken_among(values)
-  point = standardize(values, @variables)
-  density.expected_point(@densities.value, taken, taken.map(at => point[at]))
+  @axes.map(axis => math.dot(axis.weights, values))
 }
 
-fn Projection.position_of(self, take point: List<F64>) -> List<F64> {
-  for at, edit value in point { value = (value - @origin[at]) / @deviations[at] }
-  @axes.map(axis => math.dot(axis.weights, point))
+fn Projection.offset(self, at: Int, standard: F64) -> F64 {
+  (standard - @origin[at]) / @deviations[at]
 }
 
 // Specimens that differ only in dropped measurements get the same position.

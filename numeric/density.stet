@@ -48,9 +48,7 @@ pub fn probabilities(classes: [Density], point: [F64], squares: [F64]) -> List<F
   // Otherwise rounding, and so the units, would pick the label of a specimen between two classes.
   logs = ties.level(logs)
   for at, class in classes { logs[at] += class.log_prior }
-  var answers = normalize_logs(logs)
-  for edit answer in answers { answer = answer.exp() }
-  answers
+  normalize_logs(logs).map(log => log.exp())
 }
 
 // Returns the whole point that has these taken values. Each gap gets what every class predicts for
@@ -90,8 +88,9 @@ fn excesses_over_nearest(classes: [Density], point: [F64], squares: [F64]) -> Li
 }
 
 // Turns the logarithms of weights into those of probabilities. One of them has to be finite.
-pub fn normalize_logs(logs: [F64]) -> List<F64> {
+pub fn normalize_logs(take logs: List<F64>) -> List<F64> {
   highest = logs.max() else panic("a model has a class")
   log_total = math.sum_of(logs, log => (log - highest).exp()).ln()
-  logs.map(log => (log - highest) - log_total)
+  for edit log in logs { log = (log - highest) - log_total }
+  logs
 }
