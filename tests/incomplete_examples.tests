@@ -125,6 +125,33 @@ test "an example with no kept measurement changes only the priors" (
   }
 }
 
+test "a verdict is what the model's own centers and spreads give, with the gaps struck out" (
+  seed: u32,
+) {
+  var rng = random.new(seed)
+  var whole =
+    cloud(edit rng, "a", 20, [0.0; 3], [1.0; 3]) + cloud(edit rng, "b", 15, [2.0; 3], [2.0; 3])
+  for edit example in whole { example.measurements[2] += example.measurements[0] }
+  model =
+    fit(with_gaps(edit rng, whole, 0.3), Options<Text> { allow_gaps: true, selection: :keep_all })
+  (first, last) = (rng.normal(), rng.normal())
+  verdict = model.classify([first, gap, last])
+
+  var weights = List<F64>()
+  for at, class in model.classes {
+    (deviations, correlation) = (class.standard_deviations, class.correlations[0][2])
+    (x, y) = ((first - class.center[0]) / deviations[0], (last - class.center[2]) / deviations[2])
+    left = 1.0 - correlation * correlation
+    square = (x * x - 2.0 * correlation * x * y + y * y) / left
+    expect verdict.assessments[at].distance.is_near(square.sqrt(), 1e-8)
+    weights.push(
+      class.prior * (-square / 2.0).exp() / (deviations[0] * deviations[2] * left.sqrt())
+    )
+  }
+
+  expect verdict.probability("a").is_near(weights[0] / math.sum(weights), 1e-8)
+}
+
 test "each example is judged as a fit of the others would judge a specimen with its gaps" {
   var rng = random.new(each(0..4))
   whole = cloud(edit rng, "a", 9, [0.0; 3], [1.0; 3])
