@@ -19,8 +19,8 @@ None.
 8. A specimen's verdict rests only on the kept measurements that it has. It's what the model's own
    centers and spreads give with the missing ones struck out.
 9. Where nothing is missing, allowing gaps changes no answer, and takes no longer.
-10. Having a gap is never evidence for a class. A gap doesn't make a class look tighter, or noise look
-    useful, and gaps alone never get a fit or a table refused.
+10. Having a gap is never evidence for a class. A gap doesn't make a class look tighter, or noise
+    look useful, and gaps alone never get a fit or a table refused.
 
 ## Other rules
 - Classes are listed in the order in which the examples first show them. A tie in expected cost goes
@@ -29,8 +29,8 @@ None.
 - For a specimen with no kept measurement, every distance is 0, and so is a coverage's limit. It
   isn't unfamiliar. That's every specimen, in a model that keeps none.
 - An example with no kept measurement counts toward the priors, but changes no center or spread.
-- A dropped measurement can't make a specimen unfamiliar, so a new kind that differs only in one goes
-  unnoticed.
+- A dropped measurement can't make a specimen unfamiliar, so a new kind that differs only in one
+  goes unnoticed.
 - A familiar specimen gets the cheapest label, even if that class is one that it's far from.
 - An unfamiliar specimen still has probabilities. If all its distances overflow, they're the priors.
 - Classes whose densities at a specimen agree to a billionth count as equally dense there, so the
@@ -38,26 +38,35 @@ None.
 - A distance above about 1e154 overflows, and is then beyond any limit.
 - Costs and priors have no part in choosing the measurements or the blend.
 - Blends or sets of measurements whose scores are within about 0.01 tie, and the earlier is chosen.
-- With p measurements kept, a class of up to p + 1 examples borrows at least p + 1 examples' worth of
-  the pooled spread, even in a quadratic fit.
+- With p measurements kept, a class of up to p + 1 examples borrows at least p + 1 examples' worth
+  of the pooled spread, even in a quadratic fit. So does a class that has some kept measurement in
+  no more examples than that. Gaps raise a class's `shared_fraction`, unless it's 0.
 - While a blend is chosen, the variances that shrinkage moves toward include the left-out example.
   That example is never the one that a confusion table is judging.
 - Even a flat class has a standard deviation. That's a millionth of that of all the examples
   together, or a quarter of a millionth of the widest class's if that's more. But this floor stays
   within a hundredth of the narrowest class that varies.
-- A measurement is always dropped if some class never has it, no class has it twice, or it's the same
-  wherever it was taken. Of two that repeat each other, the stepwise search keeps the earlier one.
+- A measurement is always dropped if some class never has it, no class has it twice, or it's the
+  same wherever it was taken. Of two that repeat each other, the stepwise search keeps the earlier
+  one.
 - An exact repeat is a constant plus multiples of earlier kept measurements, so a product or a ratio
   isn't one. It may be off by a trillionth of each measurement's spread, plus 1e-15 of its largest
   value, but never by more than a thousandth of its own spread. So one that was worked out from far
   larger numbers, which aren't among those kept, can count as rounded separately.
 - A total that's kept, though it's right to over six digits, still leaves each class flat in its
-  direction. In a quadratic fit, rounding can then decide the probabilities of a specimen whose total
-  is further off.
-- Examples with the same measurements count as one distinct example, whatever their labels.
+  direction. In a quadratic fit, rounding can then decide the probabilities of a specimen whose
+  total is further off.
+- Examples with the same measurements count as one distinct example, whatever their labels. Two
+  that differ only in their gaps are distinct.
 - The default fit keeps every measurement that a linear one would.
 - The search drops a measurement that helps only a little, even if many such would help together. It
   can keep a yes-or-no measurement whose few yeses happen to fall in one class.
+- With gaps, the search needs more evidence of a difference in spread than the values alone would. A
+  measurement that one class seldom has can be dropped, though it tells two other classes apart.
+- A measurement that adds nothing to another can be kept if that other has gaps, since it helps
+  there.
+- Where the measurements outnumber the examples less the classes, the search first ignores what they
+  say about each other's gaps. It's then run again, without that shortcut, on those that it kept.
 - If no measurement helps, none is kept, and the priors and costs decide.
 - Examples of a single class can be fitted. That model keeps what `keep_all` would.
 - A confusion table is refused if leaving out a fold would leave no class with two examples.
