@@ -29,6 +29,8 @@ None.
 - For a specimen with no kept measurement, every distance is 0, and so is a coverage's limit. It
   isn't unfamiliar. That's every specimen, in a model that keeps none.
 - An example with no kept measurement counts toward the priors, but changes no center or spread.
+- By rule 6, only kept measurements predict an example's gaps. If the gaps depend on a dropped one,
+  `keep_all` gives truer centers.
 - A dropped measurement can't make a specimen unfamiliar, so a new kind that differs only in one
   goes unnoticed.
 - A familiar specimen gets the cheapest label, even if that class is one that it's far from.

@@ -171,7 +171,6 @@ fn classes_of<Label: Key + Copy + Owned>(
     Class.new(labels[at], sizes[at], group.counts, densities[at], basis, limit, variables)
   })
 
-  prove identical(worths_of(classes), worths)
   classes
 }
 

@@ -387,6 +387,7 @@ fn Model.assess(self, point: [F64], densities: [Density]) -> List<Assessment<Lab
   probabilities = density.probabilities(densities, point, squares)
   var assessments = List<Assessment<Label>>()
   for at, class in @classes {
+    // Each assessment so far is its own class's, and is made of the numbers above.
     invariant every done, each in assessments {
       each.label == @classes[done].label
         and identical(F64(each.distance_limit), @classes[done].limit_for(point.size, @limit))
