@@ -5,8 +5,8 @@ None.
 
 ## Rules that must always hold
 1. Each of my examples, however incomplete, appears exactly once in the confusion table.
-2. No example has any part in the fit that judges it, and that includes the limits. It's judged as a
-   specimen with the same gaps would be.
+2. No example has any part in the fit that judges it, and that includes the limits and the choice
+   between the search and keeping all. It's judged as a specimen with the same gaps would be.
 3. A specimen that gets a label gets the one with the lowest expected cost.
 4. A specimen is unfamiliar exactly when it lies beyond every limit that its verdict shows. One
    exactly at a limit is familiar.
@@ -21,6 +21,8 @@ None.
 9. Where nothing is missing, allowing gaps changes no answer, and takes no longer.
 10. Having a gap is never evidence for a class. A gap doesn't make a class look tighter, or noise
     look useful, and gaps alone never get a fit or a table refused.
+11. A model keeps the same measurements, and gives the same verdicts and plots, as the one that I'd
+    get by naming the selection that it shows.
 
 ## Other rules
 - Classes are listed in the order in which the examples first show them. A tie in expected cost goes
@@ -28,7 +30,8 @@ None.
 - A blend that I name is used as given, even where its spread is flat.
 - For a specimen with no kept measurement, every distance is 0, and so is a coverage's limit. It
   isn't unfamiliar. That's every specimen, in a model that keeps none.
-- An example with no kept measurement counts toward the priors, but changes no center or spread.
+- An example with no kept measurement counts toward the priors, but changes no center or spread. It's
+  in the tables that `better_of_both` compares, though, so it can change which one wins.
 - By rule 6, only kept measurements predict an example's gaps. If the gaps depend on a dropped one,
   `keep_all` gives truer centers.
 - A dropped measurement can't make a specimen unfamiliar, so a new kind that differs only in one
@@ -38,7 +41,15 @@ None.
 - Classes whose densities at a specimen agree to a billionth count as equally dense there, so the
   priors and costs decide between them.
 - A distance above about 1e154 overflows, and is then beyond any limit.
-- Costs and priors have no part in choosing the measurements or the blend.
+- Costs and priors have no part in the search, or in choosing the blend for the kept measurements.
+- `better_of_both` uses the search or `keep_all`, whichever has the lower total cost in a confusion
+  table of ten folds with my other options. An unfamiliar example costs what its dearest label
+  would, and the priors don't weight the totals. A tie goes to the search, and so do examples for
+  which that table would be refused. Fewer than ten examples are left out one at a time.
+- The dearest label is one of those that the fit's examples have, and may be the right one. So in a
+  single class, an unfamiliar example usually costs nothing.
+- A total cost is rounded once, and the two are compared as shown, so three costs of 0.1 come to a
+  hair more than one of 0.3. If both overflow and show as infinite, the lower still wins.
 - Blends or sets of measurements whose scores are within about 0.01 tie, and the earlier is chosen.
 - With p measurements kept, a class of up to p + 1 examples borrows at least p + 1 examples' worth
   of the pooled spread, even in a quadratic fit. So does a class that has some kept measurement in
