@@ -41,24 +41,9 @@ pub fn cross_validate<Label: Key + Copy + Owned>(
   }
 
   check_input(examples, options)
-  folds = assign_folds(examples, holdout)
-  fold_count = 1 + (folds.max() else panic("there are examples"))
-  decisions = parallel.filled_by(fold_count, fold => judge_fold(examples, options, folds, fold))
-  var judgments = List<Judgment<Label>>()
-  for at, example in examples {
-    invariant judgments.size == at
-    invariant every done, judgment in judgments {
-      judgment.actual == examples[done].label
-        and 0 <= folds[done] < fold_count
-        and decisions[folds[done]] is some(judged)
-        and judged.get(done) == judgment.decision
-    }
+  judgments = judge_all(examples, options, holdout) else fail :too_few_to_leave_out
 
-    of_fold = decisions[folds[at]] else fail :too_few_to_leave_out
-    decision = of_fold.get(at) else panic("a fold judges all of its examples")
-    judgments.push(Judgment { actual: example.label, decision })
-  }
-
+  spec folds = assign_folds(examples, holdout)
   prove every at in 0..examples.size {
     if holdout is :one_at_a_time {
       identical(outside(examples, folds, folds[at]), examples.without(at))
@@ -82,6 +67,33 @@ proof fn only_one_is_left_out<Item: Exact>(examples: [Item], at: Int, count: Int
   )
 
   if count > 0 { only_one_is_left_out(examples, at, count - 1) }
+}
+
+// Returns a judgment for each example, or none if some fold can't be spared.
+fn judge_all<Label: Key + Copy + Owned>(
+  examples: [Example<Label>],
+  options: Options<Label>,
+  holdout: Holdout,
+) -> List<Judgment<Label>>? {
+  folds = assign_folds(examples, holdout)
+  fold_count = 1 + (folds.max() else panic("there are examples"))
+  decisions = parallel.filled_by(fold_count, fold => judge_fold(examples, options, folds, fold))
+  var judgments = List<Judgment<Label>>()
+  for at, example in examples {
+    invariant judgments.size == at
+    invariant every done, judgment in judgments {
+      judgment.actual == examples[done].label
+        and 0 <= folds[done] < fold_count
+        and decisions[folds[done]] is some(judged)
+        and judged.get(done) == judgment.decision
+    }
+
+    of_fold = try decisions[folds[at]]
+    decision = of_fold.get(at) else panic("a fold judges all of its examples")
+    judgments.push(Judgment { actual: example.label, decision })
+  }
+
+  judgments
 }
 
 // Returns the number of each example's fold.
