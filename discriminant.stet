@@ -6,7 +6,7 @@
 
 pub module
 
-part options, fitting, model, projection, confusion, validation
+part options, fitting, model, projection, confusion, validation, comparison
 
 import math
 import parallel

@@ -100,6 +100,23 @@ fn estimate<Label: Key + Copy + Owned>(
   claim result.has_limits_of(options.limit)
   claim if options.prices_each_pair_once() { result.has_costs_of(options) }
 
+  if options.selection is not :better_of_both { return estimate_as_named(examples, options) }
+
+  (selection, total_costs) = compare_selections(examples, options)
+  Model { ..estimate_as_named(examples, Options { ..options, selection }), total_costs }
+}
+
+// Estimates a model with the search, or by keeping all.
+fn estimate_as_named<Label: Key + Copy + Owned>(
+  examples: [Example<Label>],
+  options: Options<Label>,
+) -> Model<Label> {
+  require options.selection is not :better_of_both
+
+  claim result.has_classes_of(examples)
+  claim result.has_limits_of(options.limit)
+  claim if options.prices_each_pair_once() { result.has_costs_of(options) }
+
   members = members_by_label(examples)
   chosen = choose_measurements(examples, members, options)
 
@@ -132,6 +149,8 @@ fn estimate<Label: Key + Copy + Owned>(
       variables,
     ),
     blend,
+    selection: options.selection,
+    total_costs: none,
     variables,
     densities: Frozen.of(densities),
     limit: options.limit,

@@ -8,6 +8,10 @@ pub type Model<Label: Key + Copy + Owned> {
   // The classes, in the order in which the examples first showed them.
   pub readonly classes: List<Class<Label>>,
   pub readonly blend: Blend,
+  // The selection that was used, which is `stepwise` or `keep_all`.
+  pub readonly selection: Selection,
+  // This is none unless `better_of_both` compared the two.
+  pub readonly total_costs: TotalCosts?,
   variables: List<Variable>,
   // Each class's center and spread, in standard units.
   densities: Frozen<List<Density>>,

@@ -15,8 +15,9 @@ pub data Options<Label: Key + Copy + Owned> {
 }
 
 // Even `keep_all` drops a measurement that's the same in every example, or that earlier ones
-// determine exactly, such as a total or a copy in other units.
-pub type Selection = stepwise | keep_all
+// determine exactly, such as a total or a copy in other units. `better_of_both` uses whichever of
+// the other two costs less in a confusion table of ten folds, which takes twenty more fits.
+pub type Selection = stepwise | keep_all | better_of_both
 
 pub const linear: Blend = Blend { sharing: :pooled }
 pub const quadratic: Blend = Blend { sharing: :borrow(0.0) }

@@ -41,7 +41,8 @@ pub fn cross_validate<Label: Key + Copy + Owned>(
   }
 
   check_input(examples, options)
-  judgments = judge_all(examples, options, holdout) else fail :too_few_to_leave_out
+  judgments = judge_all(examples, holdout, others => estimate(others, options))
+    else fail :too_few_to_leave_out
 
   spec folds = assign_folds(examples, holdout)
   prove every at in 0..examples.size {
@@ -72,12 +73,12 @@ proof fn only_one_is_left_out<Item: Exact>(examples: [Item], at: Int, count: Int
 // Returns a judgment for each example, or none if some fold can't be spared.
 fn judge_all<Label: Key + Copy + Owned>(
   examples: [Example<Label>],
-  options: Options<Label>,
   holdout: Holdout,
+  model_of: pure fn([Example<Label>]) -> Model<Label>,
 ) -> List<Judgment<Label>>? {
   folds = assign_folds(examples, holdout)
   fold_count = 1 + (folds.max() else panic("there are examples"))
-  decisions = parallel.filled_by(fold_count, fold => judge_fold(examples, options, folds, fold))
+  decisions = parallel.filled_by(fold_count, fold => judge_fold(examples, folds, fold, model_of))
   var judgments = List<Judgment<Label>>()
   for at, example in examples {
     invariant judgments.size == at
@@ -122,23 +123,22 @@ fn assign_folds<Label: Key + Copy + Owned>(
 // Returns none if the other folds have too few examples for a fit.
 fn judge_fold<Label: Key + Copy + Owned>(
   examples: [Example<Label>],
-  options: Options<Label>,
   folds: [Int],
   fold: Int,
+  model_of: pure fn([Example<Label>]) -> Model<Label>,
 ) -> Map<Int, Decision<Label>>? {
   claim if result is some(judged) {
     every at, decision in judged {
       0 <= at < examples.size
         and decision
-          == estimate(outside(examples, folds, fold), options)
-            .verdict(examples[at].measurements).decision
+          == model_of(outside(examples, folds, fold)).verdict(examples[at].measurements).decision
     }
   }
 
   others = outside(examples, folds, fold)
   if not shows_a_spread(others) { return none }
 
-  model = estimate(others, options)
+  model = model_of(others)
   var decisions = Map<Int, Decision<Label>>()
   for at, example in examples {
     if folds[at] == fold { decisions[at] = model.verdict(example.measurements).decision }

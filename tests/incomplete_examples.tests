@@ -111,8 +111,11 @@ test "an example with no kept measurement changes only the priors" (
     cloud(edit rng, "a", 12, [0.0; 3], [1.0; 3]) + cloud(edit rng, "b", 12, [3.0; 3], [2.0; 3])
   examples = with_gaps(edit rng, whole, F64(seed % 2) / 4.0)
   options = Options<Text> { allow_gaps: true, selection }
-  (before, after) =
-    (fit(examples, options), fit(examples + examples_of("b", [[gap; 3]; 12]), options))
+  after = fit(examples + examples_of("b", [[gap; 3]; 12]), options)
+
+  // The priors have a part in the tables that are compared, and so in which selection wins.
+  used = if selection is :better_of_both { after.selection } else { selection }
+  before = fit(examples, Options { ..options, selection: used })
   expect after.kept() == before.kept() and after.blend == before.blend
   expect after.classes[1].prior.is_near(2.0 / 3.0, 1e-12)
   if before.kept().is_empty() { return }
@@ -153,6 +156,7 @@ test "a verdict is what the model's own centers and spreads give, with the gaps 
 }
 
 test "each example is judged as a fit of the others would judge a specimen with its gaps" {
+  set_time_limit(120s)
   var rng = random.new(each(0..4))
   whole = cloud(edit rng, "a", 9, [0.0; 3], [1.0; 3])
     + cloud(edit rng, "b", 7, [2.5, 2.0, 0.0], [2.0, 1.0, 1.0])

@@ -55,7 +55,9 @@ fn expect_sound_answers(examples: [Example<Kind>], options: Options<Kind>, speci
     return
   }
 
-  confusion = cross_validate(examples, options)
+  // Each comparison takes twenty fits. Half of eight examples still has two of one kind.
+  is_slow = options.selection is :better_of_both and examples.size >= 8
+  confusion = cross_validate(examples, options, if is_slow { :folds(2) } else { :one_at_a_time })
   for at, label in confusion.rows {
     expect confusion.counts[at].sum() == examples.count(example => example.label == label)
   }
