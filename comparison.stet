@@ -17,7 +17,15 @@ fn compare_selections<Label: Key + Copy + Owned>(
   of_all = judgment_costs(examples, Options { ..options, selection: :keep_all })
     else panic("the folds are the same")
   totals = TotalCosts { stepwise: math.exact_sum(of_search), keep_all: math.exact_sum(of_all) }
-  (if totals.keep_all < totals.stepwise { :keep_all } else { :stepwise }, totals)
+
+  // If both totals overflow, their difference still has the right sign.
+  is_all_cheaper = if totals.stepwise.is_finite() or totals.keep_all.is_finite() {
+    totals.keep_all < totals.stepwise
+  } else {
+    math.exact_sum(of_all + of_search.map(cost => -cost)) < 0.0
+  }
+
+  (if is_all_cheaper { :keep_all } else { :stepwise }, totals)
 }
 
 // Returns what each example's judgment costs, or none if the examples are too few for a table.

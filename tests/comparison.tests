@@ -99,3 +99,28 @@ test "a lone class has no wrong label, so even its unfamiliar examples cost noth
   expect model.total_costs == totals(0.0, 0.0)
   expect model.selection == :stepwise and model.kept() == [0]
 }
+
+fn every_mistake_costs(amount: F64) -> List<Cost<Text>> {
+  [Cost { actual: "a", decided: "b", amount }, Cost { actual: "b", decided: "a", amount }]
+}
+
+test "the lower total wins even if one or both overflow" {
+  (examples, most) = (three_weak_measurements(), F64.max_value())
+  evenly = fit(examples, Options { ..comparing, costs: every_mistake_costs(most) })
+  expect evenly.total_costs == totals(F64.infinity(), F64.infinity())
+  expect evenly.selection == :keep_all
+
+  // These are the totals of 6 and 36 above, in units of a tenth of the most that a cost can be.
+  var costs = every_mistake_costs(most)
+  costs[0].amount = most / 10.0
+  unevenly = fit(examples, Options { ..comparing, costs, limit: :distance(2.0) })
+  expect unevenly.total_costs?.keep_all == F64.infinity() and unevenly.selection == :stepwise
+
+  // They tie if the right label costs as much as a wrong one.
+  costs = every_mistake_costs(most)
+  for label in ["a", "b"] {
+    costs.push(Cost { actual: label, decided: label, amount: most })
+  }
+
+  expect fit(examples, Options { ..comparing, costs }).selection == :stepwise
+}
