@@ -1,7 +1,11 @@
 # Notes
 
 ## Open questions
-None.
+- Should `better_of_both` follow `cross_validate` even where rounding settles a judgment, as rule 7
+  allows? Other units could then change which selection wins, against rule 6. For now rule 6 is
+  kept. In the comparison, an example within a billionth of a limit is familiar, and expected costs
+  that agree to a billionth go to the earlier class, unless the priors and costs alone made that
+  tie. Only there can a total differ from that of the table that I'd make myself.
 
 ## Rules that must always hold
 1. Each of my examples, however incomplete, appears exactly once in the confusion table.

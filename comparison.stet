@@ -33,8 +33,12 @@ fn judgment_costs<Label: Key + Copy + Owned>(
   examples: [Example<Label>],
   options: Options<Label>,
 ) -> List<F64>? {
-  judgments =
-    try judge_all(examples, compared_holdout, others => estimate_as_named(others, options))
+  judgments = try judge_all(
+    examples,
+    compared_holdout,
+    others => estimate_as_named(others, options),
+    (model, specimen) => model.steady_decision(specimen),
+  )
   labels = members_by_label(examples).keys()
   costs = options.cost_table(labels)
   judgments.map(judgment => judgment.cost(labels, costs))
@@ -47,4 +51,37 @@ fn Judgment.cost(self, labels: [Label], costs: [List<F64>]) -> F64 {
     :label(label) => costs[labels.find(label) else panic("a fit makes up no label")][actual]
     :unfamiliar => costs.map(row => row[actual]).max() else panic("there's a label")
   }
+}
+
+// Numbers that differ by less than this share of their size are put down to rounding.
+const tie_margin = 1e-9
+
+fn is_clearly_above(value: F64, other: F64) -> Bool { value * (1.0 - tie_margin) > other }
+
+// Returns the verdict's decision, unless the units could turn it by rounding. Such a tie goes as an
+// exact one does, or a change of units could change which selection wins, and so what's dropped.
+fn Model.steady_decision(self, measurements: [F64]) -> Decision<Label> {
+  Verdict { decision, assessments, .. } = @verdict(measurements)
+  if assessments.all(each => is_clearly_above(each.distance, each.distance_limit)) {
+    return :unfamiliar
+  }
+
+  if decision is :label(_) and @rests_on_priors(assessments) { return decision }
+
+  least = assessments.map(each => each.expected_cost).min() else panic("a model has a class")
+  cheapest = assessments.first_where(each => not is_clearly_above(each.expected_cost, least))
+    else panic("one class is the cheapest")
+  :label(cheapest.label)
+}
+
+// Says whether the classes that aren't ruled out are equally dense at a specimen. Their
+// probabilities then come from the priors alone, and are rounded the same way in any units.
+fn Model.rests_on_priors(self, assessments: [Assessment<Label>]) -> Bool {
+  var densities = List<F64>()
+  for at, each in assessments {
+    if each.probability > tie_margin { densities.push(each.probability / @classes[at].prior) }
+  }
+
+  least = densities.min() else panic("the probabilities add up to 1")
+  not densities.any(each => is_clearly_above(each, least))
 }

@@ -41,8 +41,12 @@ pub fn cross_validate<Label: Key + Copy + Owned>(
   }
 
   check_input(examples, options)
-  judgments = judge_all(examples, holdout, others => estimate(others, options))
-    else fail :too_few_to_leave_out
+  judgments = judge_all(
+    examples,
+    holdout,
+    others => estimate(others, options),
+    (model, specimen) => model.verdict(specimen).decision,
+  ) else fail :too_few_to_leave_out
 
   spec folds = assign_folds(examples, holdout)
   prove every at in 0..examples.size {
@@ -75,10 +79,12 @@ fn judge_all<Label: Key + Copy + Owned>(
   examples: [Example<Label>],
   holdout: Holdout,
   model_of: pure fn([Example<Label>]) -> Model<Label>,
+  decision_of: pure fn(Model<Label>, [F64]) -> Decision<Label>,
 ) -> List<Judgment<Label>>? {
   folds = assign_folds(examples, holdout)
   fold_count = 1 + (folds.max() else panic("there are examples"))
-  decisions = parallel.filled_by(fold_count, fold => judge_fold(examples, folds, fold, model_of))
+  decisions =
+    parallel.filled_by(fold_count, fold => judge_fold(examples, folds, fold, model_of, decision_of))
   var judgments = List<Judgment<Label>>()
   for at, example in examples {
     invariant judgments.size == at
@@ -126,12 +132,13 @@ fn judge_fold<Label: Key + Copy + Owned>(
   folds: [Int],
   fold: Int,
   model_of: pure fn([Example<Label>]) -> Model<Label>,
+  decision_of: pure fn(Model<Label>, [F64]) -> Decision<Label>,
 ) -> Map<Int, Decision<Label>>? {
   claim if result is some(judged) {
     every at, decision in judged {
       0 <= at < examples.size
         and decision
-          == model_of(outside(examples, folds, fold)).verdict(examples[at].measurements).decision
+          == decision_of(model_of(outside(examples, folds, fold)), examples[at].measurements)
     }
   }
 
@@ -141,7 +148,7 @@ fn judge_fold<Label: Key + Copy + Owned>(
   model = model_of(others)
   var decisions = Map<Int, Decision<Label>>()
   for at, example in examples {
-    if folds[at] == fold { decisions[at] = model.verdict(example.measurements).decision }
+    if folds[at] == fold { decisions[at] = decision_of(model, example.measurements) }
   }
 
   decisions

@@ -5,7 +5,7 @@ import discriminant {
   quadratic,
 }
 import random
-import ./helpers { cloud, with_gaps }
+import ./helpers { cloud, on_a_line, with_gaps }
 
 type Study { examples: List<Example<Text>>, options: Options<Text> }
 
@@ -93,6 +93,22 @@ test "the totals and the choice are those of making both tables by hand" (seed: 
     }
     else => expect model.total_costs is none and model.selection == :stepwise
   }
+}
+
+test "a tie that only the priors and costs make is settled as in the tables made by hand" {
+  // The search keeps nothing, and without one a, the cost just makes up for the priors.
+  (size, ratio, is_reversed) = (each(2, 3), each(2..6), each(false, true))
+  var examples = on_a_line("a", List.filled_by(size * ratio + 1, at => F64(at % 2)))
+    + on_a_line("b", List.filled_by(size, at => F64(at % 2)))
+  if is_reversed { examples.reverse() }
+
+  options = Options<Text> {
+    selection: :better_of_both,
+    costs: [Cost { actual: "b", decided: "a", amount: F64(ratio) }],
+  }
+
+  by_hand = Study { examples, options }.total_by_hand(:stepwise)
+  expect fit(examples, options).total_costs?.stepwise == by_hand
 }
 
 test "the model answers as one that names the selection that it shows" (seed: u32) {

@@ -1,6 +1,6 @@
 // The units that a user measures in don't change an answer.
 
-import discriminant { Example, Options, Selection, cross_validate, fit }
+import discriminant { Cost, Example, Options, Selection, cross_validate, fit }
 import random
 import ./helpers { are_near, cloud, on_a_line, with_gaps }
 
@@ -159,4 +159,42 @@ test "a change of units changes no choice that's made for whole numbers" {
     (model, converted) = (fit(examples), fit(all_in_metric(examples)))
     expect model.kept() == converted.kept() and model.blend == converted.blend
   }
+}
+
+test "a tie in a fold's expected costs doesn't let the units pick the selection" {
+  // In the search's table, the last two are halfway between classes 2 and 1, where the cost just
+  // makes up for the priors. Rounding made its total 7 in these units, and 5 in metric ones.
+  labels = [2, 1, 2, 1, 1, 0, 0, 0, 0, 1, 1]
+  columns = [
+    [3, 0, 1, 1, 0, 1, 2, 2, 1, 1, 2],
+    [4, 1, 4, 2, 2, 0, 0, 1, 2, 3, 3],
+    [5, 3, 4, 2, 3, 2, 0, 2, 2, 4, 2],
+  ]
+
+  examples = List.filled_by(labels.size, at => {
+    Example { label: labels[at], measurements: columns.map(column => F64(column[at])) }
+  })
+
+  options = Options<Int> {
+    selection: :better_of_both,
+    costs: [Cost { actual: 2, decided: 1, amount: 2.0 }],
+  }
+
+  (model, converted) = (fit(examples, options), fit(all_in_metric(examples), options))
+  expect model.total_costs == converted.total_costs and model.kept() == converted.kept()
+
+  // Both go to the earlier class, which is the wrong one.
+  expect model.total_costs?.stepwise == 7.0
+}
+
+test "an example that's right at the limit doesn't let the units change the totals" {
+  // Without the last example, a's center is 2 and the pooled standard deviation is 1.
+  examples = on_a_line("b", [7.0, 8.0, 9.0]) + on_a_line("a", [1.0, 2.0, 3.0, 0.0])
+  (unit, origin) = (each(0.1, 2.54, 0.3048, 1.8), each(273.15, 1e5))
+  converted = examples.map(example => {
+    Example { ..example, measurements: [example.measurements[0] * unit + origin] }
+  })
+
+  options = Options<Text> { selection: :better_of_both, limit: :distance(2.0) }
+  expect fit(converted, options).total_costs == fit(examples, options).total_costs
 }
