@@ -7,6 +7,29 @@ pub data TotalCosts { stepwise: F64, keep_all: F64 }
 
 const compared_holdout: Holdout = :folds(10)
 
+// The model shows the selection that was named, or else the one that its totals call for.
+spec fn Model.has_selection_of(self, asked: Selection) -> Bool {
+  if asked is not :better_of_both { return @selection == asked and @total_costs is none }
+
+  totals = @total_costs else return @selection is :stepwise
+  if totals.stepwise.is_finite() or totals.keep_all.is_finite() {
+    @selection == if totals.keep_all < totals.stepwise { :keep_all } else { :stepwise }
+  } else {
+    @selection is not :better_of_both
+  }
+}
+
+// Apart from its totals, a model is the very one that naming its selection gives.
+pub proof fn naming_the_shown_selection_gives_the_same_model(
+  examples: [Example<Int>],
+  options: Options<Int>,
+) {
+  claim if fit(examples, options) returns model
+      and fit(examples, Options { ..options, selection: model.selection }) returns named {
+    identical(Model { ..model, total_costs: none }, named)
+  }
+}
+
 // Returns the selection to use, and the totals unless the examples are too few for a table.
 fn compare_selections<Label: Key + Copy + Owned>(
   examples: [Example<Label>],

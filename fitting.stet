@@ -48,6 +48,8 @@ pub fn fit<Label: Key + Copy + Owned>(
   // No label is left out of the comparison of costs and distances, and none is made up.
   claim if succeeds { result.has_classes_of(examples) }
 
+  claim if succeeds { result.has_selection_of(options.selection) }
+
   check_input(examples, options)
   estimate(examples, options)
 }
