@@ -39,6 +39,7 @@ test "however extreme the costs and priors, a label that's always dearer is neve
   weights: [Amount; 3],
   specimen: F64,
 ) {
+  selection = each(Selection.stepwise, Selection.better_of_both)
   labels: List<Text> = ["bitter", "edible", "deadly"]
   var costs = List<Cost<Text>>()
   for at, actual in labels {
@@ -52,6 +53,7 @@ test "however extreme the costs and priors, a label that's always dearer is neve
     costs,
     priors: :weights(Map.of([0, 1, 2], at => (labels[at], max(amounts[weights[at]], 5e-324)))),
     limit: :unlimited,
+    selection,
   })
 
   expect model.classify([15.0]).decision != :label("bitter")
