@@ -1,6 +1,6 @@
 // Times fits and confusion tables of several sizes.
 
-import discriminant { Example, Holdout, Options }
+import discriminant { Example, Holdout, Options, Selection }
 import random
 
 const options = Options<Int> { allow_gaps: true }
@@ -41,6 +41,16 @@ fn time_table(count: Size, measurement_count: Size, holdout: Holdout, missing: F
   Console.print("{holdout} of {count} x {measurement_count}: accuracy {accuracy} in {elapsed}")
 }
 
+fn time_selections(count: Size, measurement_count: Size, missing: F64) {
+  examples = generate(count, measurement_count, missing)
+  for selection in Selection.all {
+    start = Clock.monotonic()
+    kept = discriminant.fit(examples, Options<Int> { allow_gaps: true, selection }).kept().size
+    elapsed = Clock.monotonic() - start
+    Console.print("{selection} of {count} x {measurement_count}: kept {kept} in {elapsed}")
+  }
+}
+
 fn main() {
   for missing in [0.0, 0.2] {
     Console.print("With a share of {missing} missing")
@@ -52,5 +62,8 @@ fn main() {
     time_table(1_000, 10, :one_at_a_time, missing)
     if missing == 0.0 { time_table(5_000, 10, :one_at_a_time, missing) }
     time_table(100_000, 20, :folds(10), missing)
+    time_selections(60, 40, missing)
+    time_selections(100_000, 10, missing)
+    if missing == 0.0 { time_selections(10_000, 100, missing) }
   }
 }
