@@ -19,7 +19,8 @@
    change what's dropped.
 7. The units that I measure in don't change an answer, except that rounding may settle these ties:
    two axes that separate equally well, a specimen that's at a limit to the last bit, and labels
-   whose expected costs tie by coincidence. Rule 3 stays exact.
+   whose expected costs tie by coincidence. Rule 3 stays exact. This rule and rule 6's part
+   on units have rare exceptions where floating point gives out, which README.md lists.
 8. A specimen's verdict rests only on the kept measurements that it has. It's what the model's own
    centers and spreads give with the missing ones struck out.
 9. Where nothing is missing, allowing gaps changes no answer, and takes no longer.
