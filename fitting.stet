@@ -73,6 +73,7 @@ spec fn has_classmates<Label: Key + Copy + Owned>(examples: [Example<Label>]) ->
 fn check_input<Label: Key + Copy + Owned>(examples: [Example<Label>], options: Options<Label>)
     fails FitError {
   claim succeeds == can_be_fitted(examples, options)
+  claim never fails :too_few_to_leave_out
 
   if not shows_a_spread(examples) { fail :too_few_examples }
   for at, example in examples {
