@@ -80,3 +80,68 @@ These follow README.md or NOTES.md, or aren't ruled out there, but could hurt a 
 - **Should README.md warn that duplicates flatter the table?** Two classes of 15 with 20
   measurements of pure noise, each example given twice, scored 100% with `:keep_all` and equal
   priors.
+
+## 2027-01-09, of 13974e3: two more bugs
+
+The code is as it was for the review above, so its four bugs stand. I called the library from a
+program of my own, and tried what that review didn't:
+- Gaps in blocks, pairs of measurements that are seldom or never taken together, up to 80% missing,
+  and correlations up to 0.999. Small classes of whole numbers, and spectra that are nearly or
+  exactly collinear. I found no bug there, and nothing panicked.
+- 9,000 drawn studies, many with gaps and more measurements than examples. The default always kept
+  what a linear fit keeps. In the 6,000 that had a copy, it never kept the later one.
+- Times for axes of 1,000 classes, and for gaps with 200 classes, with 95% missing, with spectra and
+  with totals. None took over 7 s.
+- New specimens, after a fit of repeated examples or of many rare traits. These found the bugs,
+  which are worst first. The options are the defaults unless I say otherwise.
+
+### 5. Repeating a class's examples makes its new specimens go to another class
+- **Input:** a has the 27 points whose three measurements are each −2, 0 or 2. b has (5, 0, 1),
+  (7, 2, −1) and (6, −2, 1), each given nine times, as people do to balance a rare class.
+- **Right answer:** (6, 0, 0) is b. It's a third of a unit from b's center, and no a has a first
+  measurement above 2. With b's examples given once, it's b with probability 0.99, and `[linear]`
+  calls it b either way. The copies say nothing new about b's spread, and SPEC.md promises shrinkage
+  for small classes.
+- **What it did:** it calls that specimen a, with probability 1, and puts it 127,000 standard
+  deviations from b. It isn't unfamiliar, and the table has all 54 right, so nothing warns of it.
+  All three selections do this, and with `:keep_all` it's enough to give b's examples twice.
+- **In drawn studies** of 100 a's and 10 b's, 3 standard deviations apart in one of 20 normal
+  measurements, 76% of new b's are right. With each b given ten times, none is, all 19 measurements
+  of noise are kept, and the table says 99.9%. `[linear]` gets 84% of the b's.
+- **The same examples twice:** with 15 in each class of those studies, giving the whole list twice
+  takes new specimens from 93% right to 43%, with 48% unfamiliar. With `better_of_both` 82% are
+  unfamiliar, and with `:keep_all` all are. README.md warns of that only where v < p, and here v is
+  at least 29. The review above saw that duplicates flatter the table, but they ruin the model too.
+
+### 6. Rare traits that are noise push out a measurement that separates the classes
+- **Input:** a's first measurement runs from 1 to 10, and b's from 101 to 110. There are also 17
+  yes-or-no traits. The first three a's have none, and each other example has one of its own.
+- **Right answer:** 105 with no trait is b, and the table has all 20 right, as with `:keep_all` or
+  without the traits. The first measurement separates the classes by 33 standard deviations, and no
+  trait was seen twice. README.md says that useful measurements are kept and most noise is dropped,
+  for sparse measurements too. NOTES.md lets the search keep such a trait, but not lose the rest.
+- **What it did:** it drops the first measurement, and keeps the ten traits that the b's had. That
+  specimen is a, with probability 0.73, or 1 with `[linear]`. The table calls every b an a.
+- **In drawn studies** of two classes of 30, 6 standard deviations apart in one measurement, add 100
+  traits that any example has with a chance of 3%. In 12 of 200 studies it drops the useful
+  measurement, keeps about 38 traits, and gets 49% right. With no traits it's 99.8%, and with 100
+  measurements of normal noise the useful one is always kept. `better_of_both` keeps it too.
+
+### For the owner to decide
+These follow README.md or NOTES.md, or aren't ruled out there, but could hurt a user.
+- **Should one more noise measurement lose a pair that only helps together?** In two classes of 30,
+  two measurements vary together with a standard deviation of 10, and their difference separates the
+  classes by 4 of its own. Beside 56 measurements of noise, 96% of new specimens are right. Beside
+  57, the pair is dropped, and it's 50%. `better_of_both` gets 78% and 50%.
+- **Should the search keep a measurement that the gaps depend on?** README.md allows for short bones
+  losing their width, but the search may drop the length, and NOTES.md says that this biases the
+  centers. Take two classes of 50 whose widths are 2 standard deviations apart, a length that's the
+  width plus noise of 0.5, and no width for the shorter half. The length is dropped in 22 of 100
+  studies, which get 58% of the long-boned class right. `:keep_all` averages 84%.
+- **Should the blend be checked against a quadratic one, as it is against a linear one?** Two
+  classes of 50 differ only in that a correlation is 0.95 or −0.95, beside 20 measurements of noise.
+  `:keep_all` picks a blend with no correlations and gets 50%, where `[quadratic]` gets 83%.
+- **Should README.md warn that `better_of_both` can give up on a rare class?** The ticket says that
+  the priors don't weight the totals. With equal priors, 200 a's, 10 b's and 40 measurements that
+  are each 0.4 apart, it picks a search that keeps nothing in 8 of 100 studies. No b is then found,
+  where `:keep_all` finds 64% on average.
