@@ -2,7 +2,7 @@
 
 import discriminant { Example, Model, Options, Selection, cross_validate, fit }
 import random
-import ./helpers { cloud, gap, with_gaps }
+import ./helpers { cloud, gap, right_share, with_gaps }
 
 // Three classes of 8 measurements, whose correlations are all 0.7.
 fn correlated_classes(edit rng: random.Rng, size: Size) -> List<Example<Int>> {
@@ -16,11 +16,6 @@ fn correlated_classes(edit rng: random.Rng, size: Size) -> List<Example<Int>> {
       ),
     }
   })
-}
-
-fn right_share(model: Model<Int>, specimens: [Example<Int>]) -> F64 {
-  right = specimens.count(each => model.classify(each.measurements).decision == :label(each.label))
-  F64(right) / F64(specimens.size)
 }
 
 fn unfamiliar_share(model: Model<Int>, specimens: [Example<Int>]) -> F64 {

@@ -1,4 +1,4 @@
-import discriminant { Example }
+import discriminant { Example, Model }
 import random
 
 pub fn are_near(actual: [F64], expected: [F64], tolerance: F64) -> Bool {
@@ -52,4 +52,47 @@ pub fn with_gaps<Label: Key + Copy + Owned>(
   }
 
   examples
+}
+
+// Draws classes of these sizes, which are labeled from 0.
+pub fn drawn(
+  edit rng: random.Rng,
+  sizes: [Int],
+  draw: fn(edit random.Rng, Int) -> List<F64>,
+) -> List<Example<Int>> {
+  var examples = List<Example<Int>>()
+  for label, size in sizes {
+    for _ in 0..size { examples.push(Example { label, measurements: draw(edit rng, label) }) }
+  }
+
+  examples
+}
+
+pub fn noise(edit rng: random.Rng, count: Size) -> List<F64> {
+  List.filled_by(count, _ => rng.normal())
+}
+
+// What tells a class from the one before it.
+pub type Signal = center | difference | spread | correlation
+
+pub fn Signal.draw(self, edit rng: random.Rng, label: Int) -> List<F64> {
+  (class, first) = (F64(label), rng.normal())
+  match self {
+    :center => [first + 3.0 * class]
+    :difference => [10.0 * first, 10.0 * first + rng.normal() + 4.0 * class]
+    :spread => noise(edit rng, 3).map(value => (1.0 + 2.0 * class) * value)
+    :correlation => [first, (2.0 * class - 1.0) * first + 0.3 * rng.normal()]
+  }
+}
+
+pub fn right_share(model: Model<Int>, specimens: [Example<Int>]) -> F64 {
+  right = specimens.count(each => model.classify(each.measurements).decision == :label(each.label))
+  F64(right) / F64(specimens.size)
+}
+
+// The mean of what each of this many studies gives. They're the same studies in every run.
+pub fn mean_over(count: Size, study: fn(edit random.Rng) -> F64) -> F64 {
+  var rng = random.new(1), total = 0.0
+  for _ in 0..count { total += study(edit rng) }
+  total / F64(count)
 }

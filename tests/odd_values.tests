@@ -1,6 +1,8 @@
 // One odd value in a useless measurement doesn't cost what the others tell.
 
 import discriminant { Example, Options, Selection, cross_validate, fit }
+import random
+import ./helpers { Signal, drawn, mean_over, noise, right_share }
 
 test "one stray 1 among zeros leaves two parallel lines told apart" {
   set_time_limit(120s)
@@ -19,4 +21,50 @@ test "one stray 1 among zeros leaves two parallel lines told apart" {
   expect model.classify([25.0, 25.0, 0.0]).decision == :label("a")
   expect model.classify([25.0, 29.0, 0.0]).decision == :label("b")
   expect cross_validate(examples, options).accuracy() == 1.0
+}
+
+fn beside_noise(edit rng: random.Rng, label: Int) -> List<F64> {
+  Signal.difference.draw(edit rng, label) + [10.0 + rng.normal()]
+}
+
+test "a 10 that's mistyped as 100 leaves at least 93% right" {
+  set_time_limit(120s)
+  options = Options<Int> { selection: each(Selection.all) }
+  share = mean_over(20, (edit rng) => {
+    var examples = drawn(edit rng, [100, 100], beside_noise)
+    examples[rng.below(200)].measurements[2] = 100.0
+    right_share(fit(examples, options), drawn(edit rng, [100, 100], beside_noise))
+  })
+
+  expect share >= 0.93
+}
+
+// The useless measurements come first. One with a width of 0 is constant.
+fn after_useless(edit rng: random.Rng, label: Int, widths: [F64], signal: Signal) -> List<F64> {
+  widths.map(width => width * rng.normal()) + signal.draw(edit rng, label)
+}
+
+test "whatever tells the classes apart, slips of any size in useless measurements cost little" {
+  set_time_limit(120s)
+  signal = each(Signal.all)
+  options = Options<Int> { selection: each(Selection.stepwise, Selection.keep_all) }
+  cost = mean_over(40, (edit rng) => {
+    sizes = [rng.between(20, 80), rng.between(20, 80)]
+    widths = List.filled_by(rng.between(1, 3), _ => F64(rng.below(2)))
+    examples =
+      drawn(edit rng, sizes, (edit r, label) => after_useless(edit r, label, widths, signal))
+    specimens =
+      drawn(edit rng, sizes, (edit r, label) => after_useless(edit r, label, widths, signal))
+
+    var mistyped = copy examples
+    for position in 0..rng.between(1, widths.size) {
+      slip = (10.0).pow(1.0 + 5.0 * rng.float()) * rng.normal().sign()
+      mistyped[rng.below(examples.size)].measurements[position] = slip
+    }
+
+    right_share(fit(examples, options), specimens) - right_share(fit(mistyped, options), specimens)
+  })
+
+  // A slip still widens its class, so classes that need their own spreads lose a few points.
+  expect cost < if signal is :center | :difference { 0.02 } else { 0.08 }
 }
