@@ -61,6 +61,8 @@
   no more examples than that. Gaps raise a class's `shared_fraction`, unless it's 0.
 - While a blend is chosen, the variances that shrinkage moves toward include the left-out example.
   That example is never the one that a confusion table is judging.
+- Where there's an odd value, a left-out example counts as the squared probability of a wrong class,
+  with the classes' sizes as priors. It's a whole mistake if a class would be flat without it.
 - Even a flat class has a standard deviation. That's a millionth of that of all the examples
   together, or a quarter of a millionth of the widest class's if that's more. But this floor stays
   within a hundredth of the narrowest class that varies.

@@ -2,6 +2,7 @@
 // alone. The blend is chosen by the likelihood of examples that are left out one at a time, as in
 // Hoffbeck and Landgrebe (1996).
 
+import math
 import parallel
 import ./completion
 import ./density { Density }
@@ -61,14 +62,15 @@ pub fn covariance(blend: Blend, group: Group, sample: Sample) -> Symmetric {
 // What multiplies a group's scatter, the sum of all the groups' scatters, and the pooled variances.
 type Weights { own: F64, all: F64, variances: F64 }
 
-// Returns the weights for scatters that lack `left_out` of the group's examples.
-fn Blend.weights(self, group: Group, sample: Sample, left_out: Int) -> Weights {
+// Returns the weights for scatters that lack `left_out` of the group's examples, and `elsewhere` of
+// the other groups'.
+fn Blend.weights(self, group: Group, sample: Sample, left_out: Int, elsewhere: Int = 0) -> Weights {
   own_freedom = group.freedom() - left_out
   shared = @sharing_for(group).fraction(F64(own_freedom))
   unshrunk = 1.0 - @shrinkage
   Weights {
     own: if own_freedom == 0 { 0.0 } else { unshrunk * (1.0 - shared) / F64(own_freedom) },
-    all: unshrunk * shared / F64(sample.freedom() - left_out),
+    all: unshrunk * shared / F64(sample.freedom() - left_out - elsewhere),
     variances: @shrinkage,
   }
 }
@@ -81,9 +83,12 @@ fn Weights.covariance(self, group: Group, sample: Sample) -> Symmetric {
   })
 }
 
-// Returns the candidate that best predicts left-out examples, unless the best of the pooled ones
-// sorts the examples clearly better. Likelihood rewards a class for being flat in a measurement, as
-// with a count that's nearly always 0, though the class then takes any specimen with that value.
+// A blend has to save more mistakes than this to replace the one that the likelihood chose.
+const least_saving = 1.0
+
+// One odd value can outweigh all the others in a likelihood, which then picks whatever blend makes
+// that value least surprising. So where there is one, the choice is checked by how the candidates
+// sort left-out examples, since none of those can count for more than one mistake.
 pub fn choose(candidates: [Blend], sample: Sample) -> Blend {
   require not candidates.is_empty()
 
@@ -91,6 +96,21 @@ pub fn choose(candidates: [Blend], sample: Sample) -> Blend {
   if candidates.size == 1 or sample.freedom() == 1 { return candidates[0] }
 
   samples = Samples.for_each(candidates, sample)
+  usual = by_likelihood(candidates, samples)
+  if not sample.has_odd_value() { return usual }
+
+  to_beat = least_saving - left_out_mistakes(usual, samples.of(usual))
+  if not ties.beats(0.0, to_beat, sample.size) { return usual }
+
+  scores = parallel.map(candidates, blend => -left_out_mistakes(blend, samples.of(blend)))
+  best = ties.first_best(scores, sample.size)
+  if ties.beats(scores[best], to_beat, sample.size) { candidates[best] } else { usual }
+}
+
+// Returns the candidate that best predicts left-out examples, unless the best of the pooled ones
+// sorts the examples clearly better. Likelihood rewards a class for being flat in a measurement, as
+// with a count that's nearly always 0, though the class then takes any specimen with that value.
+fn by_likelihood(candidates: [Blend], samples: Samples) -> Blend {
   best = likeliest(candidates, samples)
   pooled = candidates.filter(blend => blend.sharing is :pooled)
   if best.sharing is :pooled or pooled.is_empty() { return best }
@@ -219,4 +239,69 @@ fn Blend.influence(self, weights: Weights, group: Group, sample: Sample) -> F64 
   in_group = 1.0 / ((1.0 - shared) * (group.worth() / F64(group.size)).powi(2) + shared)
   in_all = (F64(sample.size) / sample.worth()).powi(2)
   in_group * (weights.own + weights.all * in_all) / (weights.own + weights.all)
+}
+
+// Adds up the squared probability that each example is of some other class, as in Brier's score.
+// Examples are left out as in `left_out_score`, and the classes' sizes are the priors.
+fn left_out_mistakes(blend: Blend, sample: Sample) -> F64 {
+  var mistakes = 0.0
+  for own, group in sample.groups {
+    if group.freedom() == 0 { continue }
+
+    // By example, and then by class.
+    var scores = List.filled(group.size, List.filled(sample.groups.size, 0.0))
+    for class in 0..sample.groups.size {
+      for at, score in left_out_log_scores(blend, sample, own, class) { scores[at][class] = score }
+    }
+
+    for logs in take scores {
+      is_lost = logs.has(-F64.infinity())
+      mistakes += if is_lost { 1.0 } else { density.normalize_logs(logs)[own].expm1().powi(2) }
+    }
+  }
+
+  mistakes
+}
+
+// If leaving out an example shrinks a determinant by this much, rounding decides what's left.
+const least_determinant_ratio = 1e-6
+
+// Returns the logarithm of a class's prior times its density at each example of the group `own`,
+// when that example is left out. It's minus infinity where that takes all of some spread away.
+fn left_out_log_scores(blend: Blend, sample: Sample, own: Int, class: Int) -> List<F64> {
+  (source, group) = (sample.groups[own], sample.groups[class])
+  left_out = if class == own { 1 } else { 0 }
+  weights = blend.weights(group, sample, left_out, elsewhere: 1 - left_out)
+  whole = weights.covariance(group, sample)
+
+  // The covariance loses this multiple of the outer product of the example's offset. Its own
+  // class's center also moves away from it.
+  stretch = F64(source.size) / F64(source.freedom())
+  loss = stretch * (weights.all + F64(left_out) * weights.own)
+  reach = if class == own { stretch } else { 1.0 }
+
+  var scores = List<F64>()
+  for pattern in source.patterns.value {
+    factor = Cholesky.of_part(whole, pattern.taken)
+    log_peak = F64(group.size).ln() - factor.log_determinant() / 2.0
+    center = pattern.taken.map(at => source.center[at])
+    var shift = pattern.taken.map(at => source.center[at] - group.center[at])
+    factor.whiten(edit shift)
+    for point in pattern.points {
+      var offset = matrix.difference(point, center)
+      factor.whiten(edit offset)
+      away = List.filled_by(offset.size, at => reach * offset[at] + shift[at])
+      ratio = 1.0 - loss * math.dot(offset, offset)
+      square = math.dot(away, away) + loss * math.dot(away, offset).powi(2) / ratio
+      scores.push(
+        if ratio < least_determinant_ratio {
+          -F64.infinity()
+        } else {
+          log_peak - (ratio.ln() + square) / 2.0
+        }
+      )
+    }
+  }
+
+  scores
 }

@@ -80,7 +80,8 @@ test "the chosen blend is the one that refitting scores highest" (seed: u32) {
   blends = amounts.map(((count, shrinkage)) => Blend { sharing: :borrow(count), shrinkage })
   scores = amounts.map(((count, shrinkage)) => score_by_refitting(count, shrinkage, sample))
   first_best = scores.find_where(score => scores.all(other => other <= score + 0.01))
-  expect blends.find(choose(blends, sample)) == first_best
+  expect blends.find(by_likelihood(blends, Samples.for_each(blends, sample))) == first_best
+  if not sample.has_odd_value() { expect blends.find(choose(blends, sample)) == first_best }
 }
 
 test "a blend isn't chosen if one example gives a class all of its spread" {
@@ -114,4 +115,45 @@ test "a pooled blend only replaces a likelier one that sorts clearly worse" {
 
   expect choose([Blend { sharing: :pooled }, Blend { sharing: :borrow(0.0) }], sample).sharing
     == sharing
+}
+
+// Really removes each point, and asks the classes that are left about it. No class is small enough
+// to be made to borrow, unless it's a single example.
+fn mistakes_by_refitting(blend: Blend, sample: Sample) -> F64 {
+  var mistakes = 0.0
+  for own, group in sample.groups {
+    if group.size == 1 { continue }
+    points = group.patterns.value[0].points
+    for at, point in points {
+      var groups = copy sample.groups
+      groups[own] = Group.new(points[..at] + points[at + 1..])
+      rest = Sample.new(groups)
+      weights = List.filled_by(rest.groups.size, class => {
+        unshrunk = covariance(Blend { sharing: blend.sharing }, rest.groups[class], rest)
+        spread = Symmetric.filled_by(point.size, (a, b) => {
+          (1.0 - blend.shrinkage) * unshrunk.at(a, b)
+            + if a == b { blend.shrinkage * sample.pooled.at(a, a) } else { 0.0 }
+        })
+
+        log_prior = F64(sample.groups[class].size).ln()
+        Density.new(rest.groups[class].center, spread, log_prior).log_score(point).exp()
+      })
+
+      mistakes += (1.0 - weights[own] / math.sum(weights)).powi(2)
+    }
+  }
+
+  mistakes
+}
+
+test "the shortcut counts a blend's mistakes as refitting without each point does" (seed: u32) {
+  var rng = random.new(seed)
+  sample = Sample.new([1, 6, 7, 9].map(size => {
+    center = rng.normal()
+    Group.new(List.filled_by(size, _ => List.filled_by(3, _ => center + rng.normal())))
+  }))
+
+  sharing: Sharing = if rng.chance(0.3) { :pooled } else { :borrow(F64(rng.below(6))) }
+  blend = Blend { sharing, shrinkage: F64(rng.below(3)) / 2.0 }
+  expect left_out_mistakes(blend, sample).is_near(mistakes_by_refitting(blend, sample), 1e-7)
 }

@@ -212,3 +212,41 @@ pub fn Sample.kurtosis(self, variable: Int) -> F64 {
 
   if count == 0 { 0.0 } else { fourth_powers / F64(count) }
 }
+
+// Says whether some value makes up over a third of its variable's scatter within the groups, and is
+// over five standard deviations from the rest of its group, by their spread and the pooled one too.
+pub fn Sample.has_odd_value(self) -> Bool {
+  squares = @groups.map(group => group.squares())
+  any variable in 0..@dimensions() {
+    total = math.sum_of(squares, of_group => of_group[variable].sum)
+    any at, group in @groups {
+      (own, count) = (squares[at][variable], group.counts[variable])
+
+      // This is what the scatter would lose with the value. The margins keep rounding, and so the
+      // units, from settling a tie.
+      part = own.largest * F64(count) / F64(count - 1) * (1.0 - 1e-9) - matrix.variance_floor
+      count > 1
+        and part > total / 3.0
+        and part * F64(@freedom_in(variable) - 1) > 25.0 * (total - part)
+        and (count == 2 or part * F64(count - 2) > 25.0 * (own.sum - part))
+    }
+  }
+}
+
+type Squares { sum: F64 = 0.0, largest: F64 = 0.0 }
+
+// Sums up the squared offsets of each variable's taken values.
+fn Group.squares(self) -> List<Squares> {
+  var squares = List.filled(@center.size, Squares {})
+  for pattern in @patterns.value {
+    for point in pattern.points {
+      for at, variable in pattern.taken {
+        square = (point[at] - @center[variable]).powi(2)
+        squares[variable].sum += square
+        squares[variable].largest = max(squares[variable].largest, square)
+      }
+    }
+  }
+
+  squares
+}

@@ -56,3 +56,20 @@ test "gaps don't lengthen a variable's tails" {
   values = [-1.0, 0.0, F64.nan(), F64.nan(), 0.0, 1.0]
   expect Sample.new([Group.new(values.map(value => List.filled(1, value)))]).kurtosis(0) == 2.0
 }
+
+// Two groups of -1s and 1s, and one more value in the first.
+fn with_one_more(size: Size, value: F64) -> Sample {
+  points = List.filled_by(size, at => List.filled(1, F64(at % 2 * 2 - 1)))
+  Sample.new([Group.new(points + [List.filled(1, value)]), Group.new(points)])
+}
+
+test "an odd value is both far from the others, and a large part of their scatter" {
+  expect with_one_more(4, 6.5).has_odd_value() and not with_one_more(4, 6.4).has_odd_value()
+  expect with_one_more(100, 10.1).has_odd_value() and not with_one_more(100, 10.0).has_odd_value()
+}
+
+test "a value isn't odd for being in a wide group" {
+  narrow = Group.new(List.filled_by(200, at => List.filled(1, F64(at % 2))))
+  wide = Group.new([[-100.0], [0.0], [100.0]])
+  expect not Sample.new([narrow, wide]).has_odd_value()
+}

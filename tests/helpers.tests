@@ -62,7 +62,9 @@ pub fn drawn(
 ) -> List<Example<Int>> {
   var examples = List<Example<Int>>()
   for label, size in sizes {
-    for _ in 0..size { examples.push(Example { label, measurements: draw(edit rng, label) }) }
+    for _ in 0..size {
+      examples.push(Example { label, measurements: draw(edit rng, label) })
+    }
   }
 
   examples
