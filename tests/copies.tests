@@ -1,7 +1,9 @@
 // Giving examples several times doesn't send new specimens to the wrong class.
 
 import discriminant { Example, Options, Selection, cross_validate, fit }
-import ./helpers { are_near, examples_of, on_a_line }
+import math
+import random
+import ./helpers { Signal, are_near, drawn, examples_of, mean_over, noise, on_a_line, right_share }
 
 fn repeated<Item: Copy>(items: [Item], times: Size) -> List<Item> {
   List.filled_by(times * items.size, at => items[at % items.size])
@@ -35,4 +37,109 @@ test "equal examples of a yes-or-no measurement are real" {
   expect model.classify([0.0]).decision == :label("a")
   expect model.classify([1.0]).decision == :label("b")
   expect cross_validate(examples).accuracy() == 0.9
+}
+
+fn one_of_twenty(edit rng: random.Rng, label: Int) -> List<F64> {
+  Signal.center.draw(edit rng, label) + noise(edit rng, 19)
+}
+
+test "a rare class that's balanced by copies is still recognized, and so is the other" {
+  set_time_limit(120s)
+  is_at_random = each(false, true)
+  (sizes, least) = each(([100, 0], 0.88), ([0, 100], 0.70))
+  share = mean_over(30, (edit rng) => {
+    var examples = drawn(edit rng, [100, 10], one_of_twenty)
+    for at in 0..90 {
+      examples.push(examples[100 + if is_at_random { rng.below(10) } else { at % 10 }])
+    }
+
+    right_share(fit(examples), drawn(edit rng, sizes, one_of_twenty))
+  })
+
+  expect share >= least
+}
+
+test "a small study that's given twice still gets 80% right" {
+  set_time_limit(120s)
+  options = Options<Int> { selection: each(Selection.all) }
+  share = mean_over(15, (edit rng) => {
+    examples = repeated(drawn(edit rng, [15, 15], one_of_twenty), 2)
+    right_share(fit(examples, options), drawn(edit rng, [50, 50], one_of_twenty))
+  })
+
+  expect share >= 0.8
+}
+
+// Two to four classes, which differ in every other measurement.
+fn any_study(
+  edit rng: random.Rng,
+  most_examples: Int,
+  most_measurements: Int,
+) -> List<Example<Int>> {
+  sizes = List.filled_by(rng.between(2, 4), _ => rng.between(3, most_examples))
+  count = rng.between(2, most_measurements)
+  drawn(edit rng, sizes, (edit r, label) => {
+    List.filled_by(count, at => r.normal() + F64(2 * label * (at % 2)))
+  })
+}
+
+fn with_copies(edit rng: random.Rng, take examples: List<Example<Int>>) -> List<Example<Int>> {
+  for _ in 0..rng.between(1, 60) { examples.push(examples[rng.below(examples.size)]) }
+  examples
+}
+
+test "copies of finely measured examples change nothing but the priors" (seed: u32) {
+  var rng = random.new(seed)
+  examples = any_study(edit rng, 12, 12)
+  options = Options<Int> { selection: Selection.all[rng.below(2)] }
+  (once, copied) = (fit(examples, options), fit(with_copies(edit rng, examples), options))
+  expect copied.kept() == once.kept()
+
+  // A lone measurement can't show that they're copies.
+  if once.kept().size < 2 { return }
+
+  expect copied.blend == once.blend
+  for at, class in copied.classes {
+    expect are_near(class.center, once.classes[at].center, 1e-9)
+    expect are_near(class.standard_deviations, once.classes[at].standard_deviations, 1e-9)
+    expect class.distance_limit == once.classes[at].distance_limit
+  }
+}
+
+test "whole numbers that often agree all count toward the centers" (seed: u32) {
+  var rng = random.new(seed)
+  (count, step) = (rng.between(1, 3), F64(rng.below(9)))
+  examples = drawn(edit rng, [60, 40], (edit r, label) => {
+    noise(edit r, count).map(value => (value + step * F64(label)).round())
+  })
+
+  for class in fit(examples, Options<Int> { selection: :keep_all }).classes {
+    own = examples.filter(example => example.label == class.label)
+    for at, center in class.center {
+      mean = math.sum_of(own, example => example.measurements[at]) / F64(own.size)
+      expect center.is_near(mean, 1e-9)
+    }
+  }
+}
+
+test "a dropped measurement has no say in which examples are copies" (seed: u32) {
+  var rng = random.new(seed), examples = any_study(edit rng, 12, 4)
+  for edit example in examples {
+    for edit value in example.measurements { value = (2.0 * value).round() }
+  }
+
+  examples = with_copies(edit rng, examples)
+  model = fit(examples)
+  narrowed = examples.map(example => Example {
+    ..example,
+    measurements: model.kept().map(position => example.measurements[position]),
+  })
+
+  narrow = fit(narrowed, Options<Int> { selection: :keep_all })
+  expect narrow.blend == model.blend
+  for at, class in model.classes {
+    expect class.center == narrow.classes[at].center
+    expect class.standard_deviations == narrow.classes[at].standard_deviations
+    expect class.distance_limit == narrow.classes[at].distance_limit
+  }
 }
