@@ -8,7 +8,8 @@
   tie. Only there can a total differ from that of the table that I'd make myself.
 
 ## Rules that must always hold
-1. Each of my examples, however incomplete, appears exactly once in the confusion table.
+1. Each of my examples, however incomplete, and each copy of one, counts toward the priors and
+   appears exactly once in the confusion table.
 2. No example has any part in the fit that judges it, and that includes the limits and the choice
    between the search and keeping all. It's judged as a specimen with the same gaps would be.
 3. A specimen that gets a label gets the one with the lowest expected cost.
@@ -28,6 +29,8 @@
     look useful, and gaps alone never get a fit or a table refused.
 11. A model keeps the same measurements, and gives the same verdicts and plots, as the one that I'd
     get by naming the selection that it shows.
+12. When I keep all and name one blend, complete examples that are all different are used just as
+    I gave them, however odd a value is.
 
 ## Other rules
 - Classes are listed in the order in which the examples first show them. A tie in expected cost goes
@@ -76,8 +79,11 @@
 - A total that's kept, though it's right to over six digits, still leaves each class flat in its
   direction. In a quadratic fit, rounding can then decide the probabilities of a specimen whose
   total is further off.
-- Examples with the same measurements count as one distinct example, whatever their labels. Two
-  that differ only in their gaps are distinct.
+- In looking for repeats, examples with the same measurements count as one distinct example,
+  whatever their labels. Two that differ only in their gaps are distinct.
+- In looking for copies, a gap is a value like any other, but an example that's all gaps is no sign
+  of anything. If counting copies once would leave a kept measurement that no class has twice, they
+  all count.
 - The default fit keeps every measurement that a linear one would.
 - The search drops a measurement that helps only a little, even if many such would help together. It
   can keep a yes-or-no measurement whose few yeses happen to fall in one class.

@@ -12,6 +12,7 @@ import math
 import parallel
 import unicode
 import ./numeric/blending
+import ./numeric/copies
 import ./numeric/density { Density }
 import ./numeric/directions
 import ./numeric/matrix { Cholesky, Symmetric }

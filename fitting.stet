@@ -121,12 +121,14 @@ fn estimate_as_named<Label: Key + Copy + Owned>(
   claim if options.prices_each_pair_once() { result.has_costs_of(options) }
 
   members = members_by_label(examples)
-  chosen = choose_measurements(examples, members, options)
+  everyone = members.values()
+  chosen = choose_measurements(examples, everyone, options)
+  counted = counted_for(examples, everyone, chosen)
 
   // The variance floor mustn't be swamped by a wide class's rounding errors, or swamp a narrow
   // class's spread. Changing a measurement's unit avoids both, and leaves the classes with the same
   // floor wherever that's possible, so that collinear measurements favor none of them.
-  var (variables, sample) = rescaled(examples, members, chosen, plain => {
+  var (variables, sample) = rescaled(examples, counted, chosen, plain => {
     List.filled_by(plain.dimensions(), at => plain.unit_factor(at))
   })
 
@@ -208,24 +210,46 @@ fn members_by_label<Label: Key + Copy + Owned>(
   members
 }
 
+// Returns each class's examples without its copies. They're found afresh in the kept measurements,
+// since a dropped one mustn't change an answer.
+fn counted_for<Label: Key + Copy + Owned>(
+  examples: [Example<Label>],
+  everyone: [List<Int>],
+  kept: [Variable],
+) -> List<List<Int>> {
+  classes = copies.left_out_of(everyone, kept.size, (at, variable) => {
+    examples[at].measurements[kept[variable].position]
+  })
+
+  // With gaps, a measurement's only two values in a class may be in examples that now seem equal.
+  has_spreads = kept.all(variable => classes.any(positions => {
+    positions.count(at => not examples[at].measurements[variable.position].is_nan()) > 1
+  }))
+
+  if has_spreads { classes } else { copy everyone }
+}
+
 fn choose_measurements<Label: Key + Copy + Owned>(
   examples: [Example<Label>],
-  members: Map<Label, List<Int>>,
+  everyone: [List<Int>],
   options: Options<Label>,
 ) -> List<Variable> {
-  varying = varying_measurements(examples, members)
+  count = examples[0].measurements.size
+  classes =
+    copies.left_out_of(everyone, count, (at, position) => examples[at].measurements[position])
+  varying = varying_measurements(examples, classes)
 
   // A lone class has nothing to be told apart from, and needs its measurements to spot strangers.
-  if options.selection is :keep_all or members.size == 1 {
+  if options.selection is :keep_all or classes.size == 1 {
     return without_repeats(examples, varying)
   }
 
   spreads_may_differ =
     options.blends.any(blend => blend.sharing is :borrow(_) and blend.shrinkage < 1.0)
-  (_, sample) = rescaled(examples, members, varying, stepwise.unit_factors)
+  (_, sample) = rescaled(examples, classes, varying, stepwise.unit_factors)
   var selected = stepwise.select(sample, spreads_may_differ).map(at => varying[at])
   if stepwise.only_screens(sample) {
-    (_, shortlist) = rescaled(examples, members, selected, stepwise.unit_factors)
+    (_, shortlist) = rescaled(examples, classes, selected, stepwise.unit_factors)
     selected = stepwise.select(shortlist, spreads_may_differ).map(at => selected[at])
   }
 
@@ -236,13 +260,13 @@ fn choose_measurements<Label: Key + Copy + Owned>(
 // Returns the measurements that vary, and give every class a center and some class a spread.
 fn varying_measurements<Label: Key + Copy + Owned>(
   examples: [Example<Label>],
-  members: Map<Label, List<Int>>,
+  classes: [List<Int>],
 ) -> List<Variable> {
   var variables = List<Variable>()
   for position in 0..examples[0].measurements.size {
     var values = examples.map(example => example.measurements[position])
     if has_gap(values) {
-      counts = members.map((_, positions) => positions.count(at => not values[at].is_nan()))
+      counts = classes.map(positions => positions.count(at => not values[at].is_nan()))
       if counts.has(0) or counts.all(count => count == 1) { continue }
       values = without_gaps(values)
     }
@@ -271,25 +295,25 @@ fn without_repeats<Label: Key + Copy + Owned>(
 // Multiplies each variable's unit by a factor, and returns the sample in those units.
 fn rescaled<Label: Key + Copy + Owned>(
   examples: [Example<Label>],
-  members: Map<Label, List<Int>>,
+  classes: [List<Int>],
   take variables: List<Variable>,
   unit_factors: fn(Sample) -> List<F64>,
 ) -> (List<Variable>, Sample) {
-  sample = sample_of(examples, members, variables)
+  sample = sample_of(examples, classes, variables)
   factors = unit_factors(sample)
   if factors.all(factor => factor == 1.0) { return (variables, sample) }
 
   for at, factor in factors { variables[at].scale.multiply_unit(factor) }
-  in_new_units = sample_of(examples, members, variables)
+  in_new_units = sample_of(examples, classes, variables)
   (variables, in_new_units)
 }
 
 fn sample_of<Label: Key + Copy + Owned>(
   examples: [Example<Label>],
-  members: Map<Label, List<Int>>,
+  classes: [List<Int>],
   variables: [Variable],
 ) -> Sample {
-  Sample.new(members.map((_, positions) => {
+  Sample.new(classes.map(positions => {
     var points =
       positions.map(at => standardize(values_of(examples[at].measurements, variables), variables))
     points.retain(point => not is_blank(point))

@@ -121,7 +121,7 @@ pub fn Model.kept(self) -> List<Int> { @variables.map(variable => variable.posit
 pub type Class<Label: Key + Copy + Owned> {
   pub readonly label: Label,
   pub readonly example_count: Size,
-  // How many of those examples had each measurement.
+  // How many of those examples had each measurement, apart from any that were taken for copies.
   pub readonly taken_counts: List<Int>,
   pub readonly prior: F64,
   pub readonly center: List<F64>,

@@ -2,6 +2,7 @@
 // have it and all its parts, and there may be no example that has every measurement.
 
 import ./completion
+import ./copies
 import ./matrix { Cholesky, Symmetric }
 import ./repeats { Column }
 import ./sample { Group, Sample, is_blank }
@@ -49,9 +50,7 @@ fn distinct_points(columns: [Column]) -> List<List<F64>> {
   var points = List<List<F64>>(), seen = Set<List<u64>>()
   for row in 0..columns[0].values.size {
     point = columns.map(column => column.values[row])
-
-    // Adding 0 turns -0 into 0.
-    key = point.map(value => if value.is_nan() { F64.nan().bits() } else { (value + 0.0).bits() })
+    key = point.map(copies.bits_of)
     if is_blank(point) or seen.has(key) { continue }
     seen.add(key)
     points.push(point)

@@ -3,7 +3,9 @@
 import discriminant { Example, Options, Selection, cross_validate, fit }
 import math
 import random
-import ./helpers { Signal, are_near, drawn, examples_of, mean_over, noise, on_a_line, right_share }
+import ./helpers {
+  Signal, are_near, drawn, examples_of, gap, mean_over, noise, on_a_line, right_share,
+}
 
 fn repeated<Item: Copy>(items: [Item], times: Size) -> List<Item> {
   List.filled_by(times * items.size, at => items[at % items.size])
@@ -142,4 +144,24 @@ test "a dropped measurement has no say in which examples are copies" (seed: u32)
     expect class.standard_deviations == narrow.classes[at].standard_deviations
     expect class.distance_limit == narrow.classes[at].distance_limit
   }
+}
+
+test "a class shows how many of its examples were counted" {
+  model = fit(grid_and_three(9), Options<Text> { selection: :keep_all })
+  expect model.classes.map(class => class.taken_counts) == [[27; 3], [3; 3]]
+}
+
+test "a copy doesn't count as having a measurement twice" {
+  examples = examples_of("a", [[1.0, 1.0, 7.0], [2.0, 3.0, gap], [3.0, 2.0, gap]])
+    + examples_of("b", [[7.0, 5.0, 9.0], [8.0, 7.0, gap], [9.0, 4.0, gap]])
+  options = Options<Text> { allow_gaps: true, selection: :keep_all }
+  expect fit(repeated(examples, 2), options).kept() == [0, 1]
+}
+
+test "equal examples all count if a kept measurement has no spread without them" {
+  // Only the last measurement, which b never has, tells the first two apart.
+  examples = examples_of("a", [[1.0, 7.0, 1.0], [1.0, 7.0, 2.0], [2.0, gap, 3.0]])
+    + examples_of("b", [[7.0, 9.0, gap], [8.0, gap, gap], [9.0, gap, gap]])
+  model = fit(examples, Options<Text> { allow_gaps: true, selection: :keep_all })
+  expect model.classes.map(class => class.taken_counts) == [[3, 2], [3, 1]]
 }
