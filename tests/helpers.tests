@@ -98,3 +98,15 @@ pub fn mean_over(count: Size, study: fn(edit random.Rng) -> F64) -> F64 {
   for _ in 0..count { total += study(edit rng) }
   total / F64(count)
 }
+
+// The first measurement runs up from 1 in a, and from 101 in b. `others` is given that value.
+pub fn far_apart(size: Size, others: fn(Int) -> List<F64>) -> List<Example<Text>> {
+  var examples = List<Example<Text>>()
+  for (label, start) in [("a", 1), ("b", 101)] {
+    for first in start..start + size {
+      examples.push(Example { label, measurements: List.filled(1, F64(first)) + others(first) })
+    }
+  }
+
+  examples
+}
