@@ -89,8 +89,9 @@
   can keep a yes-or-no measurement whose few yeses happen to fall in one class.
 - With gaps, the search needs more evidence of a difference in spread than the values alone would. A
   measurement that one class seldom has can be dropped, though it tells two other classes apart.
-- A measurement that adds nothing to another can be kept if that other has gaps, since it helps
-  there.
+- A measurement that adds nothing to another is kept if it clearly helps where that other has gaps.
+  Its evidence counts for the share of the examples that lack the other, but for at least a fifth,
+  so one gap is enough. An exact repeat is still dropped, even if it would have stood in.
 - Where the measurements outnumber the examples less the classes, the search first ignores what they
   say about each other's gaps. It's then run again, without that shortcut, on those that it kept.
 - If no measurement helps, none is kept, and the priors and costs decide.

@@ -54,19 +54,18 @@ pub fn only_screens(sample: Sample) -> Bool {
 }
 
 fn best_of(sample: Sample, spreads_may_differ: Bool) -> List<Int> {
-  by_centers = Criterion.of_centers(sample).search()
+  by_centers = Criterion.of_centers(sample).additions()
   if not spreads_may_differ { return by_centers }
 
   // This search charges each measurement for its correlations too, so left to itself it would drop
   // some that tell the centers apart.
-  all = Criterion.of_centers_and_spreads(sample, required: by_centers).search()
-  by_centers + all.filter(variable => not by_centers.has(variable))
+  by_centers + Criterion.of_centers_and_spreads(sample, required: by_centers).additions()
 }
 
-// Returns `kept` with every other measurement that isn't a repeat, in rising order.
-fn with_all_but_repeats(sample: Sample, kept: [Int]) -> List<Int> {
+// Returns `kept` with every offered measurement that isn't a repeat, in rising order.
+fn with_all_but_repeats(sample: Sample, kept: [Int], offered: [Int]) -> List<Int> {
   var total = Total.of(sample, kept)
-  for variable in 0..sample.dimensions() {
+  for variable in offered {
     if kept.has(variable) { continue }
     if total.determinant_ratio(sample, variable) >= least_new_variance {
       total.add(sample, variable)
@@ -121,6 +120,10 @@ type Criterion {
   surcharges: List<F64>,
   // The measurements that are never dropped.
   required: List<Int>,
+  // The others that may be kept.
+  offered: List<Int>,
+  // How much the evidence counts for, which is less in a search for just some of the examples.
+  share: F64 = 1.0,
 }
 
 type Selection { kept: List<Int>, score: F64, evidence: F64, total: Total, factors: List<Cholesky> }
@@ -128,7 +131,8 @@ type Selection { kept: List<Int>, score: F64, evidence: F64, total: Total, facto
 fn Criterion.of_centers(sample: Sample) -> Criterion {
   terms: List<Term> = [Term { weight: -F64(sample.size), covariance: sample.center_spread() }]
   surcharges = List.filled_by(sample.dimensions(), at => gap_surcharge(sample, at))
-  Criterion { sample, terms, spread_count: 1, surcharges, required: [] }
+  offered = List.filled_by(sample.dimensions(), at => at)
+  Criterion { sample, terms, spread_count: 1, surcharges, required: [], offered }
 }
 
 // A variance that rests on fewer values is more often small by chance. So a measurement with gaps
@@ -164,7 +168,8 @@ fn Criterion.of_centers_and_spreads(sample: Sample, take required: List<Int>) ->
     sample.dimensions(),
     at => of_centers.surcharges[at] + tail_surcharge(sample, at, spread_count),
   )
-  Criterion { sample, terms, spread_count, surcharges, required }
+  offered = of_centers.offered.filter(variable => not required.has(variable))
+  Criterion { sample, terms, spread_count, surcharges, required, offered }
 }
 
 // Box's M supposes that classes are normal. Longer tails multiply the evidence that chance gives
@@ -174,11 +179,49 @@ fn tail_surcharge(sample: Sample, variable: Int, spread_count: Int) -> F64 {
   excess * 2.0 * (F64(spread_count - 1) + luck(sample))
 }
 
+// However few examples lack a measurement, one that clearly sorts them should stay.
+const least_share = 0.2
+
+// Returns the measurements to keep beside the required ones. The evidence is that for a whole
+// specimen, so one that has gaps can seem to make others needless. Any that are found with gaps are
+// therefore set aside, and the search is run again for the examples that lack them.
+fn Criterion.additions(take self) -> List<Int> {
+  var additions = List<Int>(), wanting = List<Holding>()
+  for group in @sample.groups {
+    for each in group.patterns.value {
+      wanting.push(Holding { taken: each.taken, count: each.points.size })
+    }
+  }
+
+  loop {
+    found = @search().filter(variable => not @required.has(variable))
+    additions += found
+    aside = found.filter(variable => count_without(variable, wanting) > 0)
+    most_lacking =
+      aside.map(variable => count_without(variable, wanting)).max() else return additions
+
+    wanting.retain(each => aside.any(variable => not each.taken.has(variable)))
+    @share = max(F64(most_lacking) / F64(@sample.size), least_share)
+    @required += found.filter(variable => not aside.has(variable))
+    @offered.retain(at => not found.has(at) and wanting.any(each => each.taken.has(at)))
+
+    // What stands in may have gaps too. That only matters to examples with nothing to fall back on.
+    wanting.retain(each => aside.all(variable => not each.taken.has(variable)))
+  }
+}
+
+// How many of a class's examples have just these measurements.
+type Holding { taken: List<Int>, count: Int }
+
+fn count_without(variable: Int, holdings: [Holding]) -> Int {
+  holdings.sum(each => if each.taken.has(variable) { 0 } else { each.count })
+}
+
 fn Criterion.search(self) -> List<Int> {
   var peaks: List<Selection> = [@climb(@required)]
 
   // Starting from all the measurements finds those that only help together.
-  everything = with_all_but_repeats(@sample, @required)
+  everything = with_all_but_repeats(@sample, @required, @offered)
   if everything.size <= @sample.freedom() { peaks.push(@climb(everything)) }
 
   peaks[ties.first_best(peaks.map(peak => peak.score), @sample.size)].kept
@@ -213,7 +256,7 @@ fn Criterion.evaluate(self, kept: [Int]) -> Selection {
   evidence = F64(@sample.size) * total.factor.sum.log_determinant()
     + math.sum_of_pairs(@terms, factors, (term, factor) => term.weight * factor.log_determinant())
 
-  score = evidence - @price(kept.size) - @surcharge(kept)
+  score = @share * evidence - @price(kept.size) - @surcharge(kept)
   Selection { kept, score, evidence, total, factors }
 }
 
@@ -221,7 +264,7 @@ fn Criterion.evaluate(self, kept: [Int]) -> Selection {
 // A step that isn't allowed scores minus infinity.
 fn Criterion.scores_after_a_step(self, from: Selection) -> List<F64> {
   List.filled_by(@sample.dimensions(), variable => {
-    if @required.has(variable) { return -F64.infinity() }
+    if not @offered.has(variable) { return -F64.infinity() }
 
     of_total = from.total.determinant_ratio(@sample, variable)
     if not from.kept.has(variable) and of_total < least_new_variance { return -F64.infinity() }
@@ -232,7 +275,7 @@ fn Criterion.scores_after_a_step(self, from: Selection) -> List<F64> {
       })
 
     kept = toggled(from.kept, variable)
-    from.evidence + change - @price(kept.size) - @surcharge(kept)
+    @share * (from.evidence + change) - @price(kept.size) - @surcharge(kept)
   })
 }
 
