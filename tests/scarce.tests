@@ -1,7 +1,8 @@
 // A measurement with only a few values doesn't look useful by chance.
 
-import discriminant { Options, cross_validate, fit }
-import ./helpers { far_apart, gap }
+import discriminant { Example, Options, cross_validate, fit }
+import random
+import ./helpers { Signal, drawn, examples_of, far_apart, gap, mean_over, noise, right_share }
 
 test "three stray readings don't overrule a measurement that separates the classes" {
   examples =
@@ -12,4 +13,65 @@ test "three stray readings don't overrule a measurement that separates the class
   expect model.classify([110.0, 5.0]).decision == :label("b")
   expect model.classify([10.0, 6.0]).decision == :label("a")
   expect cross_validate(examples, options).accuracy() == 1.0
+}
+
+const with_gaps_allowed = Options<Int> { allow_gaps: true }
+
+// Two classes that differ in the first measurement, beside five of noise in whole numbers.
+fn beside_whole_noise(edit rng: random.Rng, width: F64) -> List<Example<Int>> {
+  drawn(edit rng, [50, 50], (edit r, label) => {
+    Signal.center.draw(edit r, label)
+      + noise(edit r, 5).map(value => (10.0 + width * value).round())
+  })
+}
+
+// Leaves each class just this many values of each measurement but the first.
+fn thinned(
+  edit rng: random.Rng,
+  take examples: List<Example<Int>>,
+  counts: [Int],
+) -> List<Example<Int>> {
+  for position in 1..examples[0].measurements.size {
+    for label, count in counts {
+      members = List.filled_by(50, at => 50 * label + at)
+      for at in rng.sample(members, 50 - count) { examples[at].measurements[position] = gap }
+    }
+  }
+
+  examples
+}
+
+fn keeps_noise(examples: [Example<Int>]) -> F64 {
+  if fit(examples, with_gaps_allowed).kept().any(position => position > 0) { 1.0 } else { 0.0 }
+}
+
+test "however few and coarse its values, noise is kept no more than with no gaps, and costs little" {
+  set_time_limit(120s)
+  (counts, width) = (each([1, 2], [2, 2], [1, 4], [3, 3], [3, 5], [6, 6]), each(2.0, 0.7))
+  extra_noise = mean_over(60, (edit rng) => {
+    whole = beside_whole_noise(edit rng, width)
+    keeps_noise(thinned(edit rng, whole, counts)) - keeps_noise(whole)
+  })
+
+  share = mean_over(60, (edit rng) => {
+    examples = thinned(edit rng, beside_whole_noise(edit rng, width), counts)
+    right_share(fit(examples, with_gaps_allowed), beside_whole_noise(edit rng, width))
+  })
+
+  expect share >= 0.9
+  expect extra_noise <= 0.0
+}
+
+test "a useful measurement is kept on a few more values" {
+  var rng = random.new(each(0..10))
+  whole =
+    drawn(edit rng, [50, 50], (edit r, label) => { [r.normal(), 20.0 * F64(label) + r.normal()] })
+
+  expect fit(thinned(edit rng, whole, [3, 4]), with_gaps_allowed).kept().has(1)
+}
+
+test "a tiny study keeps a useful measurement that has a gap" {
+  examples = examples_of("a", [[1.0, 5.0], [2.0, 3.0], [gap, 4.0]])
+    + examples_of("b", [[21.0, 4.0], [22.0, 5.0], [23.0, 3.0]])
+  expect fit(examples, Options<Text> { allow_gaps: true }).kept() == [0]
 }
