@@ -222,9 +222,9 @@ fn counted_for<Label: Key + Copy + Owned>(
   })
 
   // With gaps, a measurement's only two values in a class may be in examples that now seem equal.
-  has_spreads = kept.all(variable => classes.any(positions => {
-    positions.count(at => not examples[at].measurements[variable.position].is_nan()) > 1
-  }))
+  has_spreads = kept.all(variable => {
+    taken_counts(examples, classes, variable.position).any(count => count > 1)
+  })
 
   if has_spreads { classes } else { copy everyone }
 }
@@ -246,8 +246,9 @@ fn choose_measurements<Label: Key + Copy + Owned>(
 
   spreads_may_differ =
     options.blends.any(blend => blend.sharing is :borrow(_) and blend.shrinkage < 1.0)
-  (_, sample) = rescaled(examples, classes, varying, stepwise.unit_factors)
-  var selected = stepwise.select(sample, spreads_may_differ).map(at => varying[at])
+  offered = without_scarce(examples, classes, varying)
+  (_, sample) = rescaled(examples, classes, offered, stepwise.unit_factors)
+  var selected = stepwise.select(sample, spreads_may_differ).map(at => offered[at])
   if stepwise.only_screens(sample) {
     (_, shortlist) = rescaled(examples, classes, selected, stepwise.unit_factors)
     selected = stepwise.select(shortlist, spreads_may_differ).map(at => selected[at])
@@ -266,7 +267,7 @@ fn varying_measurements<Label: Key + Copy + Owned>(
   for position in 0..examples[0].measurements.size {
     var values = examples.map(example => example.measurements[position])
     if has_gap(values) {
-      counts = classes.map(positions => positions.count(at => not values[at].is_nan()))
+      counts = taken_counts(examples, classes, position)
       if counts.has(0) or counts.all(count => count == 1) { continue }
       values = without_gaps(values)
     }
@@ -275,6 +276,34 @@ fn varying_measurements<Label: Key + Copy + Owned>(
   }
 
   variables
+}
+
+// Returns how many examples of each class have a measurement.
+fn taken_counts<Label: Key + Copy + Owned>(
+  examples: [Example<Label>],
+  classes: [List<Int>],
+  position: Int,
+) -> List<Int> {
+  classes.map(members => members.count(at => not examples[at].measurements[position].is_nan()))
+}
+
+// This many values, beyond each class's first, are enough for the search to judge a measurement.
+const enough_spare_values = 5
+
+// A few coarse values often agree by chance, and having no spread counts as overwhelming evidence.
+// But in a tiny study, no measurement has many values, so half as many as the fullest has will do.
+fn without_scarce<Label: Key + Copy + Owned>(
+  examples: [Example<Label>],
+  classes: [List<Int>],
+  variables: [Variable],
+) -> List<Variable> {
+  spares =
+    variables.map(each => taken_counts(examples, classes, each.position).sum() - classes.size)
+  most = spares.max() else return []
+  List
+    .filled_by(variables.size, at => at)
+    .filter(at => spares[at] >= enough_spare_values or 2 * spares[at] >= most)
+    .map(at => variables[at])
 }
 
 // Every class is flat in the direction of an exact repeat, so rounding would decide the distances

@@ -62,12 +62,16 @@ test "however few and coarse its values, noise is kept no more than with no gaps
   expect extra_noise <= 0.0
 }
 
-test "a useful measurement is kept on a few more values" {
+test "the search takes a useful measurement on five values beyond each class's first" {
   var rng = random.new(each(0..10))
   whole =
     drawn(edit rng, [50, 50], (edit r, label) => { [r.normal(), 20.0 * F64(label) + r.normal()] })
 
   expect fit(thinned(edit rng, whole, [3, 4]), with_gaps_allowed).kept().has(1)
+
+  too_few = thinned(edit rng, whole, [3, 3])
+  expect not fit(too_few, with_gaps_allowed).kept().has(1)
+  expect fit(too_few, Options { ..with_gaps_allowed, selection: :keep_all }).kept().has(1)
 }
 
 test "a tiny study keeps a useful measurement that has a gap" {
