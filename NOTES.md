@@ -87,6 +87,9 @@
 - The default fit keeps every measurement that a linear one would.
 - The search drops a measurement that helps only a little, even if many such would help together. It
   can keep a yes-or-no measurement whose few yeses happen to fall in one class.
+- Measurements that only help together are only looked for if all those on offer, repeats aside,
+  number no more than the examples less the classes. Where rare traits are searched afterward, they
+  don't count toward that, and their own search allows half as many.
 - With gaps, the search needs more evidence of a difference in spread than the values alone would. A
   measurement that one class seldom has can be dropped, though it tells two other classes apart.
 - A measurement that adds nothing to another is kept if it clearly helps where that other has gaps.

@@ -250,3 +250,23 @@ fn Group.squares(self) -> List<Squares> {
 
   squares
 }
+
+// Says whether over two thirds of a variable's values are the same.
+pub fn Sample.is_rare_trait(self, variable: Int) -> Bool {
+  var values = List<F64>()
+  for group in @groups {
+    for pattern in group.patterns.value {
+      at = pattern.taken.find(variable) else continue
+      for point in pattern.points { values.push(point[at]) }
+    }
+  }
+
+  // This is Boyer and Moore's vote, which a majority is sure to win.
+  var leader = values[0], lead = 0
+  for value in values {
+    if lead == 0 { leader = value }
+    lead += if value == leader { 1 } else { -1 }
+  }
+
+  3 * values.count(value => value == leader) > 2 * values.size
+}

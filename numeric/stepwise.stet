@@ -217,12 +217,27 @@ fn count_without(variable: Int, holdings: [Holding]) -> Int {
   holdings.sum(each => if each.taken.has(variable) { 0 } else { each.count })
 }
 
+// Enough rare traits can add up to a class's very label by chance. Having no spread, they'd then
+// seem to leave nothing for other measurements to tell. So they only add to what's kept without
+// them, and aren't all tried together unless the examples far outnumber the measurements.
 fn Criterion.search(self) -> List<Int> {
+  common = @offered.filter(variable => not @sample.is_rare_trait(variable))
+  trait_count = @offered.size - common.size
+  if @sample.groups.all(group => group.size > 2 * trait_count) {
+    return @best_peak(@sample.freedom())
+  }
+
+  required = Criterion { ..self, offered: common }.best_peak(@sample.freedom())
+  offered = @offered.filter(variable => not required.has(variable))
+  Criterion { ..self, required, offered }.best_peak(@sample.freedom() / 2)
+}
+
+fn Criterion.best_peak(self, most_together: Int) -> List<Int> {
   var peaks: List<Selection> = [@climb(@required)]
 
   // Starting from all the measurements finds those that only help together.
   everything = with_all_but_repeats(@sample, @required, @offered)
-  if everything.size <= @sample.freedom() { peaks.push(@climb(everything)) }
+  if everything.size <= most_together { peaks.push(@climb(everything)) }
 
   peaks[ties.first_best(peaks.map(peak => peak.score), @sample.size)].kept
 }

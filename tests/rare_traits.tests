@@ -82,3 +82,14 @@ test "a trait and a measurement that only help together are still both kept" {
   kept = fit(examples).kept()
   expect kept.has(0) and kept.has(1)
 }
+
+test "traits that are kept by chance don't cost the measurement its say" {
+  // Here the examples far outnumber the traits, and each b has one of its own.
+  size = each(3, 6, 10)
+  var examples =
+    far_apart(30, first => List.filled_by(size, at => if first == 101 + at { 1.0 } else { 0.0 }))
+  examples.truncate(30 + size)
+  expect fit(examples).classify(List.filled(1, 102.0) + List.filled(size, 0.0)).decision
+    == :label("b")
+  expect cross_validate(examples).accuracy() == 1.0
+}
