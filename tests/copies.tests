@@ -94,8 +94,13 @@ test "copies of finely measured examples change nothing but the priors" (seed: u
   var rng = random.new(seed)
   examples = any_study(edit rng, 12, 12)
   options = Options<Int> { selection: Selection.all[rng.below(2)] }
-  (once, copied) = (fit(examples, options), fit(with_copies(edit rng, examples), options))
+  all = with_copies(edit rng, examples)
+  (once, copied) = (fit(examples, options), fit(all, options))
   expect copied.kept() == once.kept()
+  for class in copied.classes {
+    count = all.count(example => example.label == class.label)
+    expect class.example_count == count and class.prior.is_near(F64(count) / F64(all.size), 1e-12)
+  }
 
   // A lone measurement can't show that they're copies.
   if once.kept().size < 2 { return }

@@ -1,7 +1,9 @@
-import discriminant { Blend, Example, Model, Options, default_blends, fit, linear, quadratic }
+import discriminant {
+  Blend, Example, Options, cross_validate, default_blends, fit, linear, quadratic,
+}
 import random
 import ../demo/iris { Species }
-import ./helpers { cloud, on_a_line }
+import ./helpers { Signal, cloud, drawn, mean_over, noise, on_a_line, right_share }
 
 // The probabilities of virginica that R's MASS package gives for flowers 71, 84 and 134.
 test "linear and quadratic fits give the published probabilities for Fisher's irises" {
@@ -79,11 +81,6 @@ fn with_counts(edit rng: random.Rng, rates: [List<F64>], size: Size) -> List<Exa
   })
 }
 
-fn accuracy(model: Model<Int>, specimens: [Example<Int>]) -> F64 {
-  right = specimens.count(each => model.classify(each.measurements).decision == :label(each.label))
-  F64(right) / F64(specimens.size)
-}
-
 test "the default fit never sorts new specimens far worse than a linear one" (seed: u32) {
   var rng = random.new(seed)
   rates = List.filled_by(rng.between(2, 4), _ => {
@@ -92,6 +89,30 @@ test "the default fit never sorts new specimens far worse than a linear one" (se
 
   (examples, specimens) = (with_counts(edit rng, rates, 150), with_counts(edit rng, rates, 300))
   options = Options<Int> { limit: :unlimited }
-  of_linear = accuracy(fit(examples, Options { ..options, blends: [linear] }), specimens)
-  expect accuracy(fit(examples, options), specimens) > of_linear - 0.15
+  of_linear = right_share(fit(examples, Options { ..options, blends: [linear] }), specimens)
+  expect right_share(fit(examples, options), specimens) > of_linear - 0.15
+}
+
+test "the default table has 147 of Fisher's irises right" {
+  expect cross_validate(iris.examples()).accuracy() == 147.0 / 150.0
+}
+
+test "classes that differ only in spread, or in a difference beside noise, are sorted well" {
+  (signal, size, noise_count, least) =
+    each((Signal.spread, 50, 0, 0.87), (Signal.difference, 30, 10, 0.96))
+  share = mean_over(50, (edit rng) => {
+    examples = drawn(
+      edit rng,
+      [size; 2],
+      (edit r, label) => signal.draw(edit r, label) + noise(edit r, noise_count),
+    )
+    specimens = drawn(
+      edit rng,
+      [100; 2],
+      (edit r, label) => signal.draw(edit r, label) + noise(edit r, noise_count),
+    )
+    right_share(fit(examples), specimens)
+  })
+
+  expect share >= least
 }
