@@ -1,11 +1,9 @@
 # Notes
 
 ## Open questions
-- Should `better_of_both` follow `cross_validate` even where rounding settles a judgment, as rule 7
-  allows? Other units could then change which selection wins, against rule 6. For now rule 6 is
-  kept. In the comparison, an example within a billionth of a limit is familiar, and expected costs
-  that agree to a billionth go to the earlier class, unless the priors and costs alone made that
-  tie. Only there can a total differ from that of the table that I'd make myself.
+- Should a model that keeps one measurement still know the copies that the dropped ones showed? By
+  rule 6 it doesn't, so they all count in its spread and limit. With three examples given twenty
+  times each, 85% of that class's new specimens were right, where keeping all got 95%.
 
 ## Rules that must always hold
 1. Each of my examples, however incomplete, and each copy of one, counts toward the priors and
@@ -31,6 +29,10 @@
     get by naming the selection that it shows.
 12. When I keep all and name one blend, complete examples that are all different are used just as
     I gave them, however odd a value is.
+13. Units never pick the selection, so `better_of_both` treats near ties as exact. In its tables, an
+    example within a billionth of a limit is familiar, and expected costs that agree to a billionth
+    go to the earlier class, unless the priors and costs alone made that tie. Only there can a total
+    differ from that of a table that I make myself.
 
 ## Other rules
 - Classes are listed in the order in which the examples first show them. A tie in expected cost goes
@@ -69,8 +71,8 @@
 - Even a flat class has a standard deviation. That's a millionth of that of all the examples
   together, or a quarter of a millionth of the widest class's if that's more. But this floor stays
   within a hundredth of the narrowest class that varies.
-- A measurement is always dropped if some class never has it, no class has it twice, or it's the
-  same wherever it was taken. Of two that repeat each other, the stepwise search keeps the earlier
+- A measurement is always dropped if some class never has it, no class has it twice but for copies,
+  or it's the same wherever it was taken. Of two that repeat each other, the stepwise search keeps the earlier
   one.
 - An exact repeat is a constant plus multiples of earlier kept measurements, so a product or a ratio
   isn't one. It may be off by a trillionth of each measurement's spread, plus 1e-15 of its largest
