@@ -40,8 +40,8 @@
 - A blend that I name is used as given, even where its spread is flat.
 - For a specimen with no kept measurement, every distance is 0, and so is a coverage's limit. It
   isn't unfamiliar. That's every specimen, in a model that keeps none.
-- An example with no kept measurement counts toward the priors, but changes no center or spread. It's
-  in the tables that `better_of_both` compares, though, so it can change which one wins.
+- An example with no kept measurement counts toward the priors, but changes no center or spread.
+  It's in the tables that `better_of_both` compares, though, so it can change which one wins.
 - By rule 6, only kept measurements predict an example's gaps. If the gaps depend on a dropped one,
   `keep_all` gives truer centers.
 - A dropped measurement can't make a specimen unfamiliar, so a new kind that differs only in one
@@ -72,8 +72,8 @@
   together, or a quarter of a millionth of the widest class's if that's more. But this floor stays
   within a hundredth of the narrowest class that varies.
 - A measurement is always dropped if some class never has it, no class has it twice but for copies,
-  or it's the same wherever it was taken. Of two that repeat each other, the stepwise search keeps the earlier
-  one.
+  or it's the same wherever it was taken. Of two that repeat each other, the stepwise search keeps
+  the earlier one.
 - An exact repeat is a constant plus multiples of earlier kept measurements, so a product or a ratio
   isn't one. It may be off by a trillionth of each measurement's spread, plus 1e-15 of its largest
   value, but never by more than a thousandth of its own spread. So one that was worked out from far

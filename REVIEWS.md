@@ -1,5 +1,8 @@
 # Reviews
 
+Bugs 1, 2, 4, 5 and 6 below are fixed. The owner decided that bug 3 and the questions need no change
+in behavior, and README.md warns of them.
+
 ## 2027-01-09, of f8e5ed7: four bugs
 
 I called the library from a program of my own, and tried:
