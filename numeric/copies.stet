@@ -79,7 +79,7 @@ fn nearly_agree(keys: [List<u64>]) -> Bool {
   // Two such keys agree in the whole of one half.
   halves = keys.map(key => [copy key[..size / 2], copy key[size / 2..]])
   [0, 1].any(same => halves.group_by(pair => pair[same]).any((_, alike) => {
-    // allow(deep-input): each call halves the size.
+    // allow(may-not-terminate): each call halves the keys' size.
     nearly_agree(alike.map(pair => pair[1 - same]))
   }))
 }
