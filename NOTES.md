@@ -86,7 +86,8 @@
 - In looking for copies, a gap is a value like any other, but an example that's all gaps is no sign
   of anything. If counting copies once would leave a kept measurement that no class has twice, they
   all count.
-- The default fit keeps every measurement that a linear one would.
+- The default fit keeps every measurement that a linear one would. The exception is an exact repeat
+  with gaps, which may only show as one once more kept measurements make more examples distinct.
 - The search drops a measurement that helps only a little, even if many such would help together. It
   can keep a yes-or-no measurement whose few yeses happen to fall in one class.
 - Measurements that only help together are only looked for if all those on offer, repeats aside,
