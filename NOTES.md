@@ -1,10 +1,5 @@
 # Notes
 
-## Open questions
-- Should a model that keeps one measurement still know the copies that the dropped ones showed? By
-  rule 6 it doesn't, so they all count in its spread and limit. With three examples given twenty
-  times each, 85% of that class's new specimens were right, where keeping all got 95%.
-
 ## Rules that must always hold
 1. Each of my examples, however incomplete, and each copy of one, counts toward the priors and
    appears exactly once in the confusion table.
