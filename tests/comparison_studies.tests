@@ -5,7 +5,7 @@ import discriminant {
   quadratic,
 }
 import random
-import ./helpers { cloud, on_a_line, with_gaps }
+import ./helpers { cloud, mean_over, on_a_line, right_share, with_gaps }
 
 type Study { examples: List<Example<Text>>, options: Options<Text> }
 
@@ -168,14 +168,12 @@ fn two_classes(edit rng: random.Rng, size: Size, center: [F64; 40]) -> List<Exam
 test "new specimens are sorted well, whether many measurements are weak or one is strong" {
   set_time_limit(120s)
   (first, others, least_accuracy) = each((0.4, 0.4, 0.83), (2.5, 0.0, 0.87))
-  var rng = random.new(1), center = [others; 40], right = 0
+  var center = [others; 40]
   center[0] = first
-  for _ in 0..40 {
+  share = mean_over(40, (edit rng) => {
     model = fit(two_classes(edit rng, 30, center), Options<Text> { selection: :better_of_both })
-    right += two_classes(edit rng, 250, center).count(specimen => {
-      model.classify(specimen.measurements).decision == :label(specimen.label)
-    })
-  }
+    right_share(model, two_classes(edit rng, 250, center))
+  })
 
-  expect F64(right) / (40.0 * 500.0) >= least_accuracy
+  expect share >= least_accuracy
 }

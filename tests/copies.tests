@@ -41,8 +41,8 @@ test "equal examples of a yes-or-no measurement are real" {
   expect cross_validate(examples).accuracy() == 0.9
 }
 
-fn one_of_twenty(edit rng: random.Rng, label: Int) -> List<F64> {
-  Signal.center.draw(edit rng, label) + noise(edit rng, 19)
+fn one_of_twenty(edit rng: random.Rng, class: Int) -> List<F64> {
+  Signal.center.draw(edit rng, class) + noise(edit rng, 19)
 }
 
 test "a rare class that's balanced by copies is still recognized, and so is the other" {
@@ -63,7 +63,7 @@ test "a rare class that's balanced by copies is still recognized, and so is the 
 
 test "a small study that's given twice still gets 80% right" {
   set_time_limit(120s)
-  options = Options<Int> { selection: each(Selection.all) }
+  options = Options<Text> { selection: each(Selection.all) }
   share = mean_over(15, (edit rng) => {
     examples = repeated(drawn(edit rng, [15, 15], one_of_twenty), 2)
     right_share(fit(examples, options), drawn(edit rng, [50, 50], one_of_twenty))
@@ -77,15 +77,15 @@ fn any_study(
   edit rng: random.Rng,
   most_examples: Int,
   most_measurements: Int,
-) -> List<Example<Int>> {
+) -> List<Example<Text>> {
   sizes = List.filled_by(rng.between(2, 4), _ => rng.between(3, most_examples))
   count = rng.between(2, most_measurements)
-  drawn(edit rng, sizes, (edit r, label) => {
-    List.filled_by(count, at => r.normal() + F64(2 * label * (at % 2)))
+  drawn(edit rng, sizes, (edit r, class) => {
+    List.filled_by(count, at => r.normal() + F64(2 * class * (at % 2)))
   })
 }
 
-fn with_copies(edit rng: random.Rng, take examples: List<Example<Int>>) -> List<Example<Int>> {
+fn with_copies(edit rng: random.Rng, take examples: List<Example<Text>>) -> List<Example<Text>> {
   for _ in 0..rng.between(1, 60) { examples.push(examples[rng.below(examples.size)]) }
   examples
 }
@@ -93,7 +93,7 @@ fn with_copies(edit rng: random.Rng, take examples: List<Example<Int>>) -> List<
 test "copies of finely measured examples change nothing but the priors" (seed: u32) {
   var rng = random.new(seed)
   examples = any_study(edit rng, 12, 12)
-  options = Options<Int> { selection: Selection.all[rng.below(2)] }
+  options = Options<Text> { selection: Selection.all[rng.below(2)] }
   all = with_copies(edit rng, examples)
   (once, copied) = (fit(examples, options), fit(all, options))
   expect copied.kept() == once.kept()
@@ -116,11 +116,11 @@ test "copies of finely measured examples change nothing but the priors" (seed: u
 test "whole numbers that often agree all count toward the centers" (seed: u32) {
   var rng = random.new(seed)
   (count, step) = (rng.between(1, 3), F64(rng.below(9)))
-  examples = drawn(edit rng, [60, 40], (edit r, label) => {
-    noise(edit r, count).map(value => (value + step * F64(label)).round())
+  examples = drawn(edit rng, [60, 40], (edit r, class) => {
+    noise(edit r, count).map(value => (value + step * F64(class)).round())
   })
 
-  for class in fit(examples, Options<Int> { selection: :keep_all }).classes {
+  for class in fit(examples, Options<Text> { selection: :keep_all }).classes {
     own = examples.filter(example => example.label == class.label)
     for at, center in class.center {
       mean = math.sum_of(own, example => example.measurements[at]) / F64(own.size)
@@ -142,7 +142,7 @@ test "a dropped measurement has no say in which examples are copies" (seed: u32)
     measurements: model.kept().map(position => example.measurements[position]),
   })
 
-  narrow = fit(narrowed, Options<Int> { selection: :keep_all })
+  narrow = fit(narrowed, Options<Text> { selection: :keep_all })
   expect narrow.blend == model.blend
   for at, class in model.classes {
     expect class.center == narrow.classes[at].center

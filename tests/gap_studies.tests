@@ -2,23 +2,18 @@
 
 import discriminant { Example, Model, Options, Selection, cross_validate, fit }
 import random
-import ./helpers { cloud, gap, right_share, with_gaps }
+import ./helpers { cloud, drawn, gap, mean_over, means_over, right_share, with_gaps }
 
 // Three classes of 8 measurements, whose correlations are all 0.7.
-fn correlated_classes(edit rng: random.Rng, size: Size) -> List<Example<Int>> {
+fn correlated_classes(edit rng: random.Rng, size: Size) -> List<Example<Text>> {
   centers = [[0, 0, 0, 0, 0, 0, 0, 0], [1, 0, 1, 0, 1, 0, 1, 0], [1, 1, 0, 0, 1, 1, 0, 0]]
-  List.filled_by(3 * size, at => {
-    common = (0.7).sqrt() * rng.normal()
-    Example {
-      label: at / size,
-      measurements: centers[at / size].map(
-        center => F64(center) + common + (0.3).sqrt() * rng.normal()
-      ),
-    }
+  drawn(edit rng, [size; 3], (edit r, class) => {
+    common = (0.7).sqrt() * r.normal()
+    centers[class].map(center => F64(center) + common + (0.3).sqrt() * r.normal())
   })
 }
 
-fn unfamiliar_share(model: Model<Int>, specimens: [Example<Int>]) -> F64 {
+fn unfamiliar_share(model: Model<Text>, specimens: [Example<Text>]) -> F64 {
   count = specimens.count(each => model.classify(each.measurements).decision is :unfamiliar)
   F64(count) / F64(specimens.size)
 }
@@ -26,33 +21,35 @@ fn unfamiliar_share(model: Model<Int>, specimens: [Example<Int>]) -> F64 {
 test "with a fifth of the values missing, fits sort well and limits hold what was asked" {
   set_time_limit(120s)
   (selection, least_accuracy) = each((Selection.stepwise, 0.77), (Selection.keep_all, 0.80))
-  options = Options<Int> { allow_gaps: true, selection }
-  var rng = random.new(1), accuracy = 0.0, by_default = [0.0; 2], at_ninety = [0.0; 2]
-  for _ in 0..100 {
+  options = Options<Text> { allow_gaps: true, selection }
+  means = means_over(100, (edit rng) => {
     examples = with_gaps(edit rng, correlated_classes(edit rng, 30), 0.2)
     (model, tighter) =
       (fit(examples, options), fit(examples, Options { ..options, limit: :coverage(0.9) }))
     whole = correlated_classes(edit rng, 60)
-    accuracy += right_share(model, whole) / 100.0
-    for at, specimens in [whole, with_gaps(edit rng, whole, 0.2)] {
-      by_default[at] += unfamiliar_share(model, specimens) / 100.0
-      at_ninety[at] += unfamiliar_share(tighter, specimens) / 100.0
-    }
-  }
+    broken = with_gaps(edit rng, whole, 0.2)
+    [
+      right_share(model, whole),
+      unfamiliar_share(model, whole),
+      unfamiliar_share(model, broken),
+      unfamiliar_share(tighter, whole),
+      unfamiliar_share(tighter, broken),
+    ]
+  })
 
+  (accuracy, by_default, at_ninety) = (means[0], means[1..3], means[3..])
   expect accuracy >= least_accuracy
   expect by_default.all(share => share < 0.005) and at_ninety.all(share => 0.04 < share < 0.14)
 }
 
 test "gaps don't make equal spreads look different, or hide different ones" {
   (width, is_shared) = each((1.0, true), (3.0, false))
-  var rng = random.new(1), shared = 0.0
-  for _ in 0..40 {
+  shared = mean_over(40, (edit rng) => {
     examples = cloud(edit rng, "a", 60, [0.0; 3], [1.0; 3])
       + with_gaps(edit rng, cloud(edit rng, "b", 60, [2.0; 3], [width; 3]), 0.6)
     model = fit(examples, Options<Text> { allow_gaps: true, selection: :keep_all })
-    shared += model.classes[1].shared_fraction / 40.0
-  }
+    model.classes[1].shared_fraction
+  })
 
   expect if is_shared { shared > 0.8 } else { shared < 0.2 }
 }
@@ -61,8 +58,7 @@ test "having gaps is no evidence for a class" {
   set_time_limit(120s)
   (selection, study_count) = each((Selection.stepwise, 60), (Selection.keep_all, 20))
   options = Options<Text> { allow_gaps: true, priors: :equal, selection }
-  var rng = random.new(1), accuracy = 0.0
-  for _ in 0..study_count {
+  accuracy = mean_over(study_count, (edit rng) => {
     var examples =
       cloud(edit rng, "a", 30, [0.0; 4], [1.0; 4]) + cloud(edit rng, "b", 30, [0.0; 4], [1.0; 4])
     for edit example in examples[30..] {
@@ -71,8 +67,8 @@ test "having gaps is no evidence for a class" {
       }
     }
 
-    accuracy += cross_validate(examples, options).accuracy() / F64(study_count)
-  }
+    cross_validate(examples, options).accuracy()
+  })
 
   expect 0.45 < accuracy < 0.55
 }
@@ -89,8 +85,7 @@ fn one_useful(edit rng: random.Rng, size: Size, measurement_count: Size) -> List
 test "gaps don't make noise look useful" {
   set_time_limit(120s)
   (in_a, in_b) = each((0.7, 0.7), (0.9, 0.9), (0.0, 0.9))
-  var rng = random.new(1), noisy = 0
-  for _ in 0..300 {
+  noisy = mean_over(300, (edit rng) => {
     var examples = one_useful(edit rng, 50, 2)
     for edit example in examples {
       if rng.chance(if example.label == "a" { in_a } else { in_b }) {
@@ -100,10 +95,10 @@ test "gaps don't make noise look useful" {
 
     kept = fit(examples, Options<Text> { allow_gaps: true }).kept()
     expect kept.has(0)
-    if kept.has(1) { noisy += 1 }
-  }
+    if kept.has(1) { 1.0 } else { 0.0 }
+  })
 
-  expect F64(noisy) / 300.0 < 0.15
+  expect noisy < 0.15
 }
 
 test "noise isn't kept because one class lacks it in its small specimens" {
@@ -111,8 +106,7 @@ test "noise isn't kept because one class lacks it in its small specimens" {
 
   // The larger count has more measurements than examples.
   measurement_count = each(3, 130)
-  var rng = random.new(1), noisy = 0
-  for _ in 0..40 {
+  noisy = mean_over(40, (edit rng) => {
     var examples = one_useful(edit rng, 60, measurement_count)
     for edit example in examples {
       size = example.measurements[0] - if example.label == "a" { 0.0 } else { 2.0 }
@@ -120,10 +114,10 @@ test "noise isn't kept because one class lacks it in its small specimens" {
       if example.label == "a" and size < 0.0 { example.measurements[1] = gap }
     }
 
-    if fit(examples, Options<Text> { allow_gaps: true }).kept().has(1) { noisy += 1 }
-  }
+    if fit(examples, Options<Text> { allow_gaps: true }).kept().has(1) { 1.0 } else { 0.0 }
+  })
 
-  expect noisy <= 6
+  expect noisy <= 6.0 / 40.0
 }
 
 test "useful measurements are found through gaps, in centers and in spreads" {

@@ -1,3 +1,5 @@
+// What the tests share. Every helper labels its classes with text.
+
 import discriminant { Example, Model }
 import random
 
@@ -40,11 +42,11 @@ pub fn examples_of(label: Str, rows: [List<F64>]) -> List<Example<Text>> {
 }
 
 // Leaves out each value with the same chance.
-pub fn with_gaps<Label: Key + Copy + Owned>(
+pub fn with_gaps(
   edit rng: random.Rng,
-  take examples: List<Example<Label>>,
+  take examples: List<Example<Text>>,
   chance: F64,
-) -> List<Example<Label>> {
+) -> List<Example<Text>> {
   for edit example in examples {
     for edit value in example.measurements {
       if rng.chance(chance) { value = gap }
@@ -54,16 +56,19 @@ pub fn with_gaps<Label: Key + Copy + Owned>(
   examples
 }
 
-// Draws classes of these sizes, which are labeled from 0.
+// Class 0 is "a", class 1 is "b", and so on.
+pub fn label_of(class: Int) -> Text { "{Char(u8('a' + class))}" }
+
+// Draws classes of these sizes. `draw` is given the class's number.
 pub fn drawn(
   edit rng: random.Rng,
   sizes: [Int],
   draw: fn(edit random.Rng, Int) -> List<F64>,
-) -> List<Example<Int>> {
-  var examples = List<Example<Int>>()
-  for label, size in sizes {
+) -> List<Example<Text>> {
+  var examples = List<Example<Text>>()
+  for class, size in sizes {
     for _ in 0..size {
-      examples.push(Example { label, measurements: draw(edit rng, label) })
+      examples.push(Example { label: label_of(class), measurements: draw(edit rng, class) })
     }
   }
 
@@ -77,26 +82,34 @@ pub fn noise(edit rng: random.Rng, count: Size) -> List<F64> {
 // What tells a class from the one before it.
 pub type Signal = center | difference | spread | correlation
 
-pub fn Signal.draw(self, edit rng: random.Rng, label: Int) -> List<F64> {
-  (class, first) = (F64(label), rng.normal())
+pub fn Signal.draw(self, edit rng: random.Rng, class: Int) -> List<F64> {
+  (step, first) = (F64(class), rng.normal())
   match self {
-    :center => [first + 3.0 * class]
-    :difference => [10.0 * first, 10.0 * first + rng.normal() + 4.0 * class]
-    :spread => noise(edit rng, 3).map(value => (1.0 + 2.0 * class) * value)
-    :correlation => [first, (2.0 * class - 1.0) * first + 0.3 * rng.normal()]
+    :center => [first + 3.0 * step]
+    :difference => [10.0 * first, 10.0 * first + rng.normal() + 4.0 * step]
+    :spread => noise(edit rng, 3).map(value => (1.0 + 2.0 * step) * value)
+    :correlation => [first, (2.0 * step - 1.0) * first + 0.3 * rng.normal()]
   }
 }
 
-pub fn right_share(model: Model<Int>, specimens: [Example<Int>]) -> F64 {
+pub fn right_share(model: Model<Text>, specimens: [Example<Text>]) -> F64 {
   right = specimens.count(each => model.classify(each.measurements).decision == :label(each.label))
   F64(right) / F64(specimens.size)
 }
 
 // The mean of what each of this many studies gives. They're the same studies in every run.
 pub fn mean_over(count: Size, study: fn(edit random.Rng) -> F64) -> F64 {
-  var rng = random.new(1), total = 0.0
-  for _ in 0..count { total += study(edit rng) }
-  total / F64(count)
+  means_over(count, (edit rng) => [study(edit rng)])[0]
+}
+
+// The same, for studies that each give several numbers.
+pub fn means_over(count: Size, study: fn(edit random.Rng) -> List<F64>) -> List<F64> {
+  var rng = random.new(1), totals = study(edit rng)
+  for _ in 1..count {
+    for at, value in study(edit rng) { totals[at] += value }
+  }
+
+  totals.map(total => total / F64(count))
 }
 
 // The first measurement runs up from 1 in a, and from 101 in b. `others` is given that value.

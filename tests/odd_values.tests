@@ -23,13 +23,13 @@ test "one stray 1 among zeros leaves two parallel lines told apart" {
   expect cross_validate(examples, options).accuracy() == 1.0
 }
 
-fn beside_noise(edit rng: random.Rng, label: Int) -> List<F64> {
-  Signal.difference.draw(edit rng, label) + [10.0 + rng.normal()]
+fn beside_noise(edit rng: random.Rng, class: Int) -> List<F64> {
+  Signal.difference.draw(edit rng, class) + [10.0 + rng.normal()]
 }
 
 test "a 10 that's mistyped as 100 leaves at least 93% right" {
   set_time_limit(120s)
-  options = Options<Int> { selection: each(Selection.all) }
+  options = Options<Text> { selection: each(Selection.all) }
   share = mean_over(20, (edit rng) => {
     var examples = drawn(edit rng, [100, 100], beside_noise)
     examples[rng.below(200)].measurements[2] = 100.0
@@ -40,21 +40,21 @@ test "a 10 that's mistyped as 100 leaves at least 93% right" {
 }
 
 // The useless measurements come first. One with a width of 0 is constant.
-fn after_useless(edit rng: random.Rng, label: Int, widths: [F64], signal: Signal) -> List<F64> {
-  widths.map(width => width * rng.normal()) + signal.draw(edit rng, label)
+fn after_useless(edit rng: random.Rng, class: Int, widths: [F64], signal: Signal) -> List<F64> {
+  widths.map(width => width * rng.normal()) + signal.draw(edit rng, class)
 }
 
 test "whatever tells the classes apart, slips of any size in useless measurements cost little" {
   set_time_limit(120s)
   signal = each(Signal.all)
-  options = Options<Int> { selection: each(Selection.stepwise, Selection.keep_all) }
+  options = Options<Text> { selection: each(Selection.stepwise, Selection.keep_all) }
   cost = mean_over(40, (edit rng) => {
     sizes = [rng.between(20, 80), rng.between(20, 80)]
     widths = List.filled_by(rng.between(1, 3), _ => F64(rng.below(2)))
     examples =
-      drawn(edit rng, sizes, (edit r, label) => after_useless(edit r, label, widths, signal))
+      drawn(edit rng, sizes, (edit r, class) => after_useless(edit r, class, widths, signal))
     specimens =
-      drawn(edit rng, sizes, (edit r, label) => after_useless(edit r, label, widths, signal))
+      drawn(edit rng, sizes, (edit r, class) => after_useless(edit r, class, widths, signal))
 
     var mistyped = copy examples
     for position in 0..rng.between(1, widths.size) {

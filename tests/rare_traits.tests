@@ -26,8 +26,8 @@ fn traits(edit rng: random.Rng, count: Size, chance: F64) -> List<F64> {
 test "beside a hundred rare traits, the measurement is kept in 99% of studies" {
   set_time_limit(120s)
   share = mean_over(100, (edit rng) => {
-    examples = drawn(edit rng, [30, 30], (edit r, label) => {
-      List.filled(1, 6.0 * F64(label) + r.normal()) + traits(edit r, 100, 0.03)
+    examples = drawn(edit rng, [30, 30], (edit r, class) => {
+      List.filled(1, 6.0 * F64(class) + r.normal()) + traits(edit r, 100, 0.03)
     })
 
     if fit(examples).kept().has(0) { 1.0 } else { 0.0 }
@@ -40,10 +40,10 @@ test "no number of rare traits loses what clearly separates classes of any size"
   var rng = random.new(seed)
   (count, chance) = (rng.between(1, 60), 0.1 * rng.float())
   is_pair = rng.chance(0.5)
-  examples = drawn(edit rng, [rng.between(15, 30), rng.between(3, 15)], (edit r, label) => {
+  examples = drawn(edit rng, [rng.between(15, 30), rng.between(3, 15)], (edit r, class) => {
     // A pair only separates the classes by its difference.
     common = if is_pair { 100.0 * r.normal() } else { 0.0 }
-    useful = List.filled(1, common + 20.0 * F64(label) + r.normal())
+    useful = List.filled(1, common + 20.0 * F64(class) + r.normal())
     (if is_pair { useful + [common] } else { useful }) + traits(edit r, count, chance)
   })
 
@@ -52,8 +52,8 @@ test "no number of rare traits loses what clearly separates classes of any size"
 }
 
 // One of ten colors, as a trait for each. Each class has five of them.
-fn color(edit rng: random.Rng, label: Int) -> List<F64> {
-  own = 5 * label + rng.below(5)
+fn color(edit rng: random.Rng, class: Int) -> List<F64> {
+  own = 5 * class + rng.below(5)
   List.filled_by(10, at => if at == own { 1.0 } else { 0.0 })
 }
 
@@ -66,9 +66,9 @@ test "rare traits that only separate the classes together are still found" {
 }
 
 // The trait moves the measurement far more than the class does.
-fn confounded(edit rng: random.Rng, label: Int) -> List<F64> {
+fn confounded(edit rng: random.Rng, class: Int) -> List<F64> {
   has_trait = traits(edit rng, 1, 0.2)[0]
-  [4.0 * F64(label) + 40.0 * has_trait + rng.normal(), has_trait]
+  [4.0 * F64(class) + 40.0 * has_trait + rng.normal(), has_trait]
 }
 
 test "a trait and a measurement that only help together are still both kept" {
@@ -77,7 +77,7 @@ test "a trait and a measurement that only help together are still both kept" {
   examples = drawn(
     edit rng,
     [30, 30],
-    (edit r, label) => confounded(edit r, label) + traits(edit r, count, 0.1),
+    (edit r, class) => confounded(edit r, class) + traits(edit r, count, 0.1),
   )
   kept = fit(examples).kept()
   expect kept.has(0) and kept.has(1)

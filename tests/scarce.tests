@@ -15,12 +15,12 @@ test "three stray readings don't overrule a measurement that separates the class
   expect cross_validate(examples, options).accuracy() == 1.0
 }
 
-const with_gaps_allowed = Options<Int> { allow_gaps: true }
+const with_gaps_allowed = Options<Text> { allow_gaps: true }
 
 // Two classes that differ in the first measurement, beside five of noise in whole numbers.
-fn beside_whole_noise(edit rng: random.Rng, width: F64) -> List<Example<Int>> {
-  drawn(edit rng, [50, 50], (edit r, label) => {
-    Signal.center.draw(edit r, label)
+fn beside_whole_noise(edit rng: random.Rng, width: F64) -> List<Example<Text>> {
+  drawn(edit rng, [50, 50], (edit r, class) => {
+    Signal.center.draw(edit r, class)
       + noise(edit r, 5).map(value => (10.0 + width * value).round())
   })
 }
@@ -28,12 +28,12 @@ fn beside_whole_noise(edit rng: random.Rng, width: F64) -> List<Example<Int>> {
 // Leaves each class just this many values of each measurement but the first.
 fn thinned(
   edit rng: random.Rng,
-  take examples: List<Example<Int>>,
+  take examples: List<Example<Text>>,
   counts: [Int],
-) -> List<Example<Int>> {
+) -> List<Example<Text>> {
   for position in 1..examples[0].measurements.size {
-    for label, count in counts {
-      members = List.filled_by(50, at => 50 * label + at)
+    for class, count in counts {
+      members = List.filled_by(50, at => 50 * class + at)
       for at in rng.sample(members, 50 - count) { examples[at].measurements[position] = gap }
     }
   }
@@ -41,7 +41,7 @@ fn thinned(
   examples
 }
 
-fn keeps_noise(examples: [Example<Int>]) -> F64 {
+fn keeps_noise(examples: [Example<Text>]) -> F64 {
   if fit(examples, with_gaps_allowed).kept().any(position => position > 0) { 1.0 } else { 0.0 }
 }
 
@@ -65,7 +65,7 @@ test "however few and coarse its values, noise is kept no more than with no gaps
 test "the search takes a useful measurement on five values beyond each class's first" {
   var rng = random.new(each(0..10))
   whole =
-    drawn(edit rng, [50, 50], (edit r, label) => { [r.normal(), 20.0 * F64(label) + r.normal()] })
+    drawn(edit rng, [50, 50], (edit r, class) => { [r.normal(), 20.0 * F64(class) + r.normal()] })
 
   expect fit(thinned(edit rng, whole, [3, 4]), with_gaps_allowed).kept().has(1)
 

@@ -3,7 +3,7 @@ import discriminant {
 }
 import random
 import ../demo/iris { Species }
-import ./helpers { Signal, cloud, drawn, mean_over, noise, on_a_line, right_share }
+import ./helpers { Signal, cloud, drawn, label_of, mean_over, noise, on_a_line, right_share }
 
 // The probabilities of virginica that R's MASS package gives for flowers 71, 84 and 134.
 test "linear and quadratic fits give the published probabilities for Fisher's irises" {
@@ -73,11 +73,11 @@ test "a count that's 0 in all of one class doesn't hand that class the other's s
 }
 
 // A length that sorts most specimens, and two counts that are often 0.
-fn with_counts(edit rng: random.Rng, rates: [List<F64>], size: Size) -> List<Example<Int>> {
+fn with_counts(edit rng: random.Rng, rates: [List<F64>], size: Size) -> List<Example<Text>> {
   List.filled_by(size * rates.size, at => {
-    label = at % rates.size
-    counts = rates[label].map(rate => if rng.chance(rate) { F64(rng.between(1, 3)) } else { 0.0 })
-    Example { label, measurements: counts + [3.0 * F64(label) + rng.normal()] }
+    class = at % rates.size
+    counts = rates[class].map(rate => if rng.chance(rate) { F64(rng.between(1, 3)) } else { 0.0 })
+    Example { label: label_of(class), measurements: counts + [3.0 * F64(class) + rng.normal()] }
   })
 }
 
@@ -88,7 +88,7 @@ test "the default fit never sorts new specimens far worse than a linear one" (se
   })
 
   (examples, specimens) = (with_counts(edit rng, rates, 150), with_counts(edit rng, rates, 300))
-  options = Options<Int> { limit: :unlimited }
+  options = Options<Text> { limit: :unlimited }
   of_linear = right_share(fit(examples, Options { ..options, blends: [linear] }), specimens)
   expect right_share(fit(examples, options), specimens) > of_linear - 0.15
 }
@@ -104,12 +104,12 @@ test "classes that differ only in spread, or in a difference beside noise, are s
     examples = drawn(
       edit rng,
       [size; 2],
-      (edit r, label) => signal.draw(edit r, label) + noise(edit r, noise_count),
+      (edit r, class) => signal.draw(edit r, class) + noise(edit r, noise_count),
     )
     specimens = drawn(
       edit rng,
       [100; 2],
-      (edit r, label) => signal.draw(edit r, label) + noise(edit r, noise_count),
+      (edit r, class) => signal.draw(edit r, class) + noise(edit r, noise_count),
     )
     right_share(fit(examples), specimens)
   })

@@ -14,23 +14,23 @@ test "a perfect trait that's missing half the time doesn't push out what sorts t
   expect cross_validate(examples, options).accuracy() == 1.0
 }
 
-const with_gaps_allowed = Options<Int> { allow_gaps: true }
+const with_gaps_allowed = Options<Text> { allow_gaps: true }
 
 // A precise measurement is either 0 or 1 by class, or has centers 30 standard deviations apart.
-fn precise(edit rng: random.Rng, label: Int, is_flat: Bool) -> F64 {
-  if is_flat { F64(label) } else { 30.0 * F64(label) + rng.normal() }
+fn precise(edit rng: random.Rng, class: Int, is_flat: Bool) -> F64 {
+  if is_flat { F64(class) } else { 30.0 * F64(class) + rng.normal() }
 }
 
-fn half_precise(edit rng: random.Rng, label: Int, is_flat: Bool) -> List<F64> {
-  second = if rng.chance(0.5) { gap } else { precise(edit rng, label, is_flat) }
-  Signal.center.draw(edit rng, label) + [second]
+fn half_precise(edit rng: random.Rng, class: Int, is_flat: Bool) -> List<F64> {
+  second = if rng.chance(0.5) { gap } else { precise(edit rng, class, is_flat) }
+  Signal.center.draw(edit rng, class) + [second]
 }
 
 test "with a precise measurement that's missing half the time, at least 94% are right" {
   is_flat = each(true, false)
   share = mean_over(30, (edit rng) => {
-    examples = drawn(edit rng, [50, 50], (edit r, label) => half_precise(edit r, label, is_flat))
-    specimens = drawn(edit rng, [99, 99], (edit r, label) => half_precise(edit r, label, is_flat))
+    examples = drawn(edit rng, [50, 50], (edit r, class) => half_precise(edit r, class, is_flat))
+    specimens = drawn(edit rng, [99, 99], (edit r, class) => half_precise(edit r, class, is_flat))
     right_share(fit(examples, with_gaps_allowed), specimens)
   })
 
@@ -41,15 +41,15 @@ test "with a precise measurement that's missing half the time, at least 94% are 
 // signal and noise.
 type Design { signal: Signal, flat: List<Bool>, missing: F64, is_block: Bool }
 
-fn Design.draw(self, edit rng: random.Rng, label: Int) -> List<F64> {
+fn Design.draw(self, edit rng: random.Rng, class: Int) -> List<F64> {
   lacks_all = rng.chance(@missing)
   var values = List<F64>()
   for is_flat in @flat {
     is_missing = if @is_block { lacks_all } else { rng.chance(@missing.pow(1.0 / F64(@flat.size))) }
-    values.push(if is_missing { gap } else { precise(edit rng, label, is_flat) })
+    values.push(if is_missing { gap } else { precise(edit rng, class, is_flat) })
   }
 
-  values + @signal.draw(edit rng, label) + noise(edit rng, 2)
+  values + @signal.draw(edit rng, class) + noise(edit rng, 2)
 }
 
 test "specimens that lack the best measurements are sorted as if those had never been taken" {
@@ -58,9 +58,9 @@ test "specimens that lack the best measurements are sorted as if those had never
   cost = mean_over(8, (edit rng) => {
     flat = List.filled_by(rng.between(1, 3), _ => rng.chance(0.5))
     design = Design { signal, flat, missing, is_block: rng.chance(0.5) }
-    examples = drawn(edit rng, [60, 60], (edit r, label) => design.draw(edit r, label))
+    examples = drawn(edit rng, [60, 60], (edit r, class) => design.draw(edit r, class))
     lacking = Design { ..design, missing: 1.0 }
-    specimens = drawn(edit rng, [99, 99], (edit r, label) => lacking.draw(edit r, label))
+    specimens = drawn(edit rng, [99, 99], (edit r, class) => lacking.draw(edit r, class))
 
     var without = copy examples
     for edit example in without {
