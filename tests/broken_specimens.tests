@@ -4,11 +4,7 @@ import discriminant { Blend, Cost, Example, Options, Selection, Verdict, fit, li
 import math
 import random
 import ../demo/iris { Species }
-import ./helpers { are_near, cloud, gap, two_small_classes }
-
-fn options_for(blend: Blend) -> Options<Text> {
-  Options { allow_gaps: true, blends: [blend], selection: :keep_all, limit: :coverage(0.95) }
-}
+import ./helpers { are_near, cloud, gap, two_small_classes, worked_gap_options }
 
 fn distances(verdict: Verdict<Text>) -> List<F64> { verdict.assessments.map(each => each.distance) }
 
@@ -17,17 +13,17 @@ fn limits<Label: Key + Copy + Owned>(verdict: Verdict<Label>) -> List<F64> {
 }
 
 test "a specimen is judged on the measurement that it has" {
-  verdict = fit(two_small_classes(), options_for(linear)).classify([4.5, gap])
+  verdict = fit(two_small_classes(), worked_gap_options(linear)).classify([4.5, gap])
   expect verdict.decision == :label("a") and verdict.probability("a").is_near(0.74781, 5e-6)
   expect are_near(distances(verdict), [1.319, 1.978], 5e-4) and verdict.used == [0]
 
-  curved = fit(two_small_classes(), options_for(quadratic)).classify([4.5, gap])
+  curved = fit(two_small_classes(), worked_gap_options(quadratic)).classify([4.5, gap])
   expect curved.decision == :label("a") and curved.probability("a").is_near(0.51156, 5e-6)
 }
 
 test "costs work as they do for a whole specimen" {
   options = Options {
-    ..options_for(linear),
+    ..worked_gap_options(linear),
     costs: [Cost { actual: "b", decided: "a", amount: 10.0 }],
   }
 
@@ -37,16 +33,16 @@ test "costs work as they do for a whole specimen" {
 }
 
 test "a gap is refused without the option, and an infinity or a wrong length either way" {
-  strict = Options { ..options_for(linear), allow_gaps: false }
+  strict = Options { ..worked_gap_options(linear), allow_gaps: false }
   expect fit(two_small_classes(), strict).classify([4.5, gap]) fails :not_finite(1)
 
-  model = fit(two_small_classes(), each(strict, options_for(linear)))
+  model = fit(two_small_classes(), each(strict, worked_gap_options(linear)))
   expect model.classify([4.5, each(F64.infinity(), -F64.infinity())]) fails :not_finite(1)
   expect model.classify([gap]) fails :wrong_count(2, 1)
 }
 
 test "a coverage's limits are those for the number of measurements that a specimen has" {
-  model = fit(two_small_classes(), options_for(linear))
+  model = fit(two_small_classes(), worked_gap_options(linear))
   expect are_near(limits(model.classify([11.0, 7.0])), [3.322; 2], 5e-4)
 
   (near, far) = (model.classify([11.0, gap]), model.classify([12.0, gap]))
@@ -57,13 +53,13 @@ test "a coverage's limits are those for the number of measurements that a specim
 }
 
 test "a distance that's given is still every class's limit" {
-  model = fit(two_small_classes(), Options { ..options_for(linear), limit: :distance(3.0) })
+  model = fit(two_small_classes(), Options { ..worked_gap_options(linear), limit: :distance(3.0) })
   verdict = model.classify([12.0, gap])
   expect verdict.decision == :label("b") and limits(verdict) == [3.0, 3.0]
 }
 
 test "with no kept measurement, the priors and costs decide" {
-  options = Options { ..options_for(linear), limit: each(:coverage(0.95), :distance(0.0)) }
+  options = Options { ..worked_gap_options(linear), limit: each(:coverage(0.95), :distance(0.0)) }
   verdict = fit(two_small_classes(), options).classify([gap, gap])
   expect verdict.decision == :label("a") and verdict.used.is_empty()
   expect verdict.probability("a").is_near(0.5, 1e-15) and distances(verdict) == [0.0, 0.0]
@@ -76,7 +72,7 @@ test "a dropped measurement never stands in for a missing one" {
     example.measurements.insert(1, 2.0 * example.measurements[0])
   }
 
-  model = fit(examples, options_for(linear))
+  model = fit(examples, worked_gap_options(linear))
   expect model.classify([gap, 20.0, 3.0]) == model.classify([gap, gap, 3.0])
   expect model.classify([gap, 20.0, 3.0]).used == [2]
 }
@@ -106,7 +102,7 @@ test "a broken iris is plotted where its expected measurements would be" {
 
 test "on a plot, each class predicts a gap by its own spread, as far as it's probable" {
   options = Options {
-    ..options_for(quadratic),
+    ..worked_gap_options(quadratic),
     priors: :weights(Map.of_pairs([("a", 1.0), ("b", 3.0)])),
   }
 
@@ -135,8 +131,8 @@ test "a verdict is that of a model that never had the missing measurements" (
   specimen = List.filled_by(4, at => if is_taken[at] { 3.0 * rng.normal() } else { gap })
   narrow =
     examples.map(each => Example { ..each, measurements: used.map(at => each.measurements[at]) })
-  expected = fit(narrow, options_for(blend)).classify(used.map(at => specimen[at]))
-  expect fit(examples, options_for(blend)).classify(specimen) == Verdict { ..expected, used }
+  expected = fit(narrow, worked_gap_options(blend)).classify(used.map(at => specimen[at]))
+  expect fit(examples, worked_gap_options(blend)).classify(specimen) == Verdict { ..expected, used }
 }
 
 test "where nothing is missing, the option changes no answer" (seed: u32, selection: Selection) {

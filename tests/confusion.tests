@@ -19,6 +19,10 @@ test "leaving out one iris at a time gives the published tables" {
   expect curved.counts == [[50, 0, 0, 0], [0, 47, 3, 0], [0, 1, 49, 0]]
 }
 
+test "the default table has 147 of Fisher's irises right" {
+  expect cross_validate(iris.examples()).accuracy() == 147.0 / 150.0
+}
+
 test "each example is judged as a fit of all the others would judge it" {
   var rng = random.new(each(0..8))
   var examples = cloud(edit rng, "a", 9, [0.0; 3], [1.0; 3])

@@ -2,7 +2,9 @@
 
 import discriminant { Example, Model, Options, Selection, cross_validate, fit }
 import random
-import ./helpers { cloud, drawn, gap, mean_over, means_over, right_share, with_gaps }
+import ./helpers {
+  cloud, drawn, gap, mean_over, means_over, right_share, with_gaps, with_gaps_allowed,
+}
 
 // Three classes of 8 measurements, whose correlations are all 0.7.
 fn correlated_classes(edit rng: random.Rng, size: Size) -> List<Example<Text>> {
@@ -93,7 +95,7 @@ test "gaps don't make noise look useful" {
       }
     }
 
-    kept = fit(examples, Options<Text> { allow_gaps: true }).kept()
+    kept = fit(examples, with_gaps_allowed).kept()
     expect kept.has(0)
     if kept.has(1) { 1.0 } else { 0.0 }
   })
@@ -114,7 +116,7 @@ test "noise isn't kept because one class lacks it in its small specimens" {
       if example.label == "a" and size < 0.0 { example.measurements[1] = gap }
     }
 
-    if fit(examples, Options<Text> { allow_gaps: true }).kept().has(1) { 1.0 } else { 0.0 }
+    if fit(examples, with_gaps_allowed).kept().has(1) { 1.0 } else { 0.0 }
   })
 
   expect noisy <= 6.0 / 40.0
@@ -124,6 +126,6 @@ test "useful measurements are found through gaps, in centers and in spreads" {
   var rng = random.new(each(0..10))
   examples = cloud(edit rng, "a", 80, [0.0; 6], [1.0; 6])
     + cloud(edit rng, "b", 80, [0.0, 2.0, 0.0, 0.0, 0.0, 0.0], [1.0, 1.0, 1.0, 1.0, 4.0, 1.0])
-  kept = fit(with_gaps(edit rng, examples, 0.3), Options<Text> { allow_gaps: true }).kept()
+  kept = fit(with_gaps(edit rng, examples, 0.3), with_gaps_allowed).kept()
   expect kept.has(1) and kept.has(4) and kept.size <= 3
 }

@@ -1,7 +1,15 @@
 // What the tests share. Every helper labels its classes with text.
 
-import discriminant { Example, Model }
+import discriminant { Blend, Example, Model, Options }
 import random
+
+pub const keeping_all = Options<Text> { selection: :keep_all }
+pub const with_gaps_allowed = Options<Text> { allow_gaps: true }
+
+// The cases with gaps that were worked out by hand leave the fit nothing to choose.
+pub fn worked_gap_options(blend: Blend) -> Options<Text> {
+  Options { allow_gaps: true, blends: [blend], selection: :keep_all, limit: :coverage(0.95) }
+}
 
 pub fn are_near(actual: [F64], expected: [F64], tolerance: F64) -> Bool {
   actual.size == expected.size

@@ -5,17 +5,15 @@ import discriminant {
 }
 import math
 import random
-import ./helpers { are_near, cloud, examples_of, gap, two_small_classes, with_gaps }
-
-fn keeping_all(blend: Blend) -> Options<Text> {
-  Options { allow_gaps: true, blends: [blend], selection: :keep_all, limit: :coverage(0.95) }
+import ./helpers {
+  are_near, cloud, examples_of, gap, two_small_classes, with_gaps, worked_gap_options,
 }
 
 test "an example's gap is refused without the option, and an infinity or a wrong length either way" {
   examples = two_small_classes()
   expect fit(examples + examples_of("a", [[1.0, gap]])) fails :not_finite(12, 1)
 
-  options = keeping_all(linear)
+  options = worked_gap_options(linear)
   expect fit(examples + examples_of("a", [[gap, F64.infinity()]]), options) fails :not_finite(12, 1)
   expect fit(examples + examples_of("a", [[gap]]), options) fails :wrong_count(12)
 }
@@ -46,8 +44,8 @@ test "a measurement is dropped if a class never has it, none has it twice, or it
       [8.0, 2.0, 9.0, gap, gap],
       [9.0, 4.0, gap, 2.0, 5.0],
     ])
-  expect fit(examples, keeping_all(each(linear, quadratic))).kept() == [0, 4]
-  expect fit(examples + examples_of("c", [[gap; 5]]), keeping_all(linear)).kept().is_empty()
+  expect fit(examples, worked_gap_options(each(linear, quadratic))).kept() == [0, 4]
+  expect fit(examples + examples_of("c", [[gap; 5]]), worked_gap_options(linear)).kept().is_empty()
 }
 
 test "centers and spreads allow for its being the small specimens that break" {
@@ -60,7 +58,7 @@ test "centers and spreads allow for its being the small specimens that break" {
     }
   }
 
-  for at, class in fit(examples, keeping_all(each(linear, quadratic))).classes {
+  for at, class in fit(examples, worked_gap_options(each(linear, quadratic))).classes {
     expect are_near(class.center, [3.0 * F64(at); 2], 0.1)
     expect are_near(class.standard_deviations, [1.0, 1.0], 0.1)
     expect class.correlations[0][1].is_near(0.8, 0.1)
@@ -77,7 +75,7 @@ test "a fit works when no example is complete" {
     example.measurements[at % 3] = gap
   }
 
-  for at, class in fit(examples, keeping_all(each(linear, quadratic))).classes {
+  for at, class in fit(examples, worked_gap_options(each(linear, quadratic))).classes {
     expect are_near(class.center, [4.0 * F64(at); 3], 0.2) and class.taken_counts == [600; 3]
     expect are_near(class.standard_deviations, [(2.0).sqrt(); 3], 0.15)
     expect are_near(class.correlations[0], [1.0, 0.5, 0.5], 0.15)
@@ -88,7 +86,7 @@ test "in a quadratic fit, each class's gaps have that class's own spread" {
   var rng = random.new(1)
   examples = cloud(edit rng, "mouse", 300, [20.0; 2], [2.0; 2])
     + cloud(edit rng, "whale", 300, [1e8; 2], [1e7; 2])
-  [mouse, whale] = fit(with_gaps(edit rng, examples, 0.4), keeping_all(quadratic)).classes
+  [mouse, whale] = fit(with_gaps(edit rng, examples, 0.4), worked_gap_options(quadratic)).classes
     else panic("there are two")
   expect are_near(mouse.standard_deviations, [2.0; 2], 0.3)
   expect are_near(whale.standard_deviations, [1e7; 2], 1.5e6)
@@ -97,7 +95,7 @@ test "in a quadratic fit, each class's gaps have that class's own spread" {
 test "a class that has a measurement only once borrows its spread" {
   var examples = two_small_classes()
   for edit example in examples[1..6] { example.measurements[1] = gap }
-  [a, b] = fit(examples, keeping_all(quadratic)).classes else panic("there are two")
+  [a, b] = fit(examples, worked_gap_options(quadratic)).classes else panic("there are two")
   expect a.taken_counts == [6, 1] and a.shared_fraction > 0.0 and b.shared_fraction == 0.0
   expect a.standard_deviations[1] > 0.8 * b.standard_deviations[1]
 }

@@ -2,11 +2,11 @@
 
 import discriminant { Example, Options, fit, linear }
 import random
-import ./helpers { cloud, examples_of, gap, two_small_classes, with_gaps }
-
-fn keeping_all() -> Options<Text> {
-  Options { allow_gaps: true, blends: [linear], selection: :keep_all }
+import ./helpers {
+  cloud, examples_of, gap, keeping_all, two_small_classes, with_gaps, with_gaps_allowed,
 }
+
+const options = Options { ..keeping_all, allow_gaps: true, blends: [linear] }
 
 fn with_total(take examples: List<Example<Text>>, parts: [Int]) -> List<Example<Text>> {
   for edit example in examples {
@@ -22,7 +22,7 @@ test "a total with gaps is dropped, and doesn't stand in for a part" {
   var examples = with_total(two_small_classes(), [0, 1])
   examples[0].measurements[1] = gap
   examples[6].measurements[2] = gap
-  model = fit(examples, Options { ..keeping_all(), limit: :coverage(0.95) })
+  model = fit(examples, Options { ..options, limit: :coverage(0.95) })
   expect model.kept() == [0, 1] and model.classes[0].taken_counts == [6, 5]
   expect model.classify([4.5, gap, 20.0]) == model.classify([4.5, gap, gap])
 }
@@ -32,8 +32,8 @@ test "it takes five more examples than a total has parts to show it" {
   var examples = with_total(two_small_classes(), [0, 1])
   for edit example in examples[..12 - count][1..] { example.measurements[2] = gap }
   examples[11].measurements[0] = gap
-  expect fit(examples, keeping_all()).kept().size == kept
-  expect fit(examples + examples, keeping_all()).kept().size == kept
+  expect fit(examples, options).kept().size == kept
+  expect fit(examples + examples, options).kept().size == kept
 }
 
 test "gaps in other measurements don't raise the number that it takes" {
@@ -46,22 +46,22 @@ test "gaps in other measurements don't raise the number that it takes" {
     [gap, gap, gap, gap],
   ]
 
-  expect fit(examples_of("a", rows), keeping_all()).kept() == [0, 1, 2]
+  expect fit(examples_of("a", rows), options).kept() == [0, 1, 2]
 }
 
 test "a total stays if it's off in an example that lacks only some other measurement" {
   var rng = random.new(each(0..5))
   var examples = with_total(cloud(edit rng, "a", 40, [0.0; 3], [1.0; 3]), [1, 2])
   examples[7].measurements[0] = gap
-  expect fit(examples, keeping_all()).kept() == [0, 1, 2]
+  expect fit(examples, options).kept() == [0, 1, 2]
   examples[7].measurements[3] += 1e-6
-  expect fit(examples, keeping_all()).kept() == [0, 1, 2, 3]
+  expect fit(examples, options).kept() == [0, 1, 2, 3]
 }
 
 test "a measurement that's only constant where another was taken repeats nothing" {
   rows: List<List<F64>> =
     List.filled_by(30, at => if at < 20 { [F64(at), 0.0] } else { [gap, F64(at)] })
-  expect fit(examples_of("a", rows), keeping_all()).kept() == [0, 1]
+  expect fit(examples_of("a", rows), options).kept() == [0, 1]
 }
 
 test "totals and copies are found when no example is complete, in any units" {
@@ -80,8 +80,7 @@ test "totals and copies are found when no example is complete, in any units" {
     example.measurements[at % 16] = gap
   }
 
-  expect fit(with_gaps(edit rng, examples, 0.2), keeping_all()).kept()
-    == List.filled_by(16, at => at)
+  expect fit(with_gaps(edit rng, examples, 0.2), options).kept() == List.filled_by(16, at => at)
 }
 
 test "the stepwise search never keeps a total and all its parts, though they have gaps" (
@@ -91,7 +90,6 @@ test "the stepwise search never keeps a total and all its parts, though they hav
   examples = cloud(edit rng, "a", 40, [0.0; 2], [1.0; 2])
     + cloud(edit rng, "b", 40, [3.0, 0.0], [1.0; 2])
     + cloud(edit rng, "c", 40, [0.0, 3.0], [1.0; 2])
-  expect fit(with_gaps(edit rng, with_total(examples, [0, 1]), 0.3), Options<Text> {
-    allow_gaps: true,
-  }).kept().size == 2
+  expect fit(with_gaps(edit rng, with_total(examples, [0, 1]), 0.3), with_gaps_allowed).kept().size
+    == 2
 }

@@ -3,7 +3,7 @@
 import discriminant { Example, Options, Verdict, fit, quadratic }
 import math
 import random
-import ./helpers { cloud }
+import ./helpers { cloud, keeping_all }
 
 fn with_total(label: Str, pairs: [(F64, F64)], unit: F64) -> List<Example<Text>> {
   pairs.map(((x, y)) => Example<Text> { label, measurements: [x * unit, y * unit, (x + y) * unit] })
@@ -129,18 +129,16 @@ fn Study.independent_part(self, measurements: [F64]) -> List<F64> {
   @independent.map(position => measurements[position])
 }
 
-fn keeping_all() -> Options<Text> { Options { selection: :keep_all } }
-
 test "a fit answers as if exact repeats had never been taken, and keeps all the rest" (seed: u32) {
   var rng = random.new(seed)
   study = Study.new(edit rng)
-  model = fit(study.examples, keeping_all())
+  model = fit(study.examples, keeping_all)
   plain = fit(
     study.examples.map(example => Example {
       ..example,
       measurements: study.independent_part(example.measurements),
     }),
-    keeping_all(),
+    keeping_all,
   )
 
   specimen = study.examples[0].measurements.map(value => value + 0.01 * rng.normal())
@@ -161,7 +159,7 @@ test "the units don't change which repeats are dropped" (seed: u32) {
     }
   }
 
-  expect fit(study.examples, keeping_all()).kept() == study.independent
+  expect fit(study.examples, keeping_all).kept() == study.independent
 }
 
 test "the stepwise search never keeps a total and all its parts" {

@@ -2,20 +2,19 @@
 
 import discriminant { Example, Options, cross_validate, fit }
 import random
-import ./helpers { Signal, drawn, examples_of, far_apart, gap, mean_over, noise, right_share }
+import ./helpers {
+  Signal, drawn, examples_of, far_apart, gap, mean_over, noise, right_share, with_gaps_allowed,
+}
 
 test "three stray readings don't overrule a measurement that separates the classes" {
   examples =
     far_apart(20, first => [if first <= 2 { 5.0 } else if first == 101 { 6.0 } else { gap }])
-  options = Options<Text> { allow_gaps: true }
-  model = fit(examples, options)
+  model = fit(examples, with_gaps_allowed)
   expect model.kept().has(0)
   expect model.classify([110.0, 5.0]).decision == :label("b")
   expect model.classify([10.0, 6.0]).decision == :label("a")
-  expect cross_validate(examples, options).accuracy() == 1.0
+  expect cross_validate(examples, with_gaps_allowed).accuracy() == 1.0
 }
-
-const with_gaps_allowed = Options<Text> { allow_gaps: true }
 
 // Two classes that differ in the first measurement, beside five of noise in whole numbers.
 fn beside_whole_noise(edit rng: random.Rng, width: F64) -> List<Example<Text>> {
@@ -77,5 +76,5 @@ test "the search takes a useful measurement on five values beyond each class's f
 test "a tiny study keeps a useful measurement that has a gap" {
   examples = examples_of("a", [[1.0, 5.0], [2.0, 3.0], [gap, 4.0]])
     + examples_of("b", [[21.0, 4.0], [22.0, 5.0], [23.0, 3.0]])
-  expect fit(examples, Options<Text> { allow_gaps: true }).kept() == [0]
+  expect fit(examples, with_gaps_allowed).kept() == [0]
 }

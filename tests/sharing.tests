@@ -93,10 +93,6 @@ test "the default fit never sorts new specimens far worse than a linear one" (se
   expect right_share(fit(examples, options), specimens) > of_linear - 0.15
 }
 
-test "the default table has 147 of Fisher's irises right" {
-  expect cross_validate(iris.examples()).accuracy() == 147.0 / 150.0
-}
-
 test "classes that differ only in spread, or in a difference beside noise, are sorted well" {
   (signal, size, noise_count, least) =
     each((Signal.spread, 50, 0, 0.87), (Signal.difference, 30, 10, 0.96))

@@ -2,19 +2,16 @@
 
 import discriminant { Example, Options, cross_validate, fit }
 import random
-import ./helpers { Signal, drawn, far_apart, gap, mean_over, noise, right_share }
+import ./helpers { Signal, drawn, far_apart, gap, mean_over, noise, right_share, with_gaps_allowed }
 
 test "a perfect trait that's missing half the time doesn't push out what sorts the rest" {
   examples = far_apart(20, first => [if first % 2 == 0 { gap } else { F64(first / 100) }])
-  options = Options<Text> { allow_gaps: true }
-  model = fit(examples, options)
+  model = fit(examples, with_gaps_allowed)
   expect model.kept().has(0)
   expect model.classify([110.0, gap]).decision == :label("b")
   expect model.classify([10.0, gap]).decision == :label("a")
-  expect cross_validate(examples, options).accuracy() == 1.0
+  expect cross_validate(examples, with_gaps_allowed).accuracy() == 1.0
 }
-
-const with_gaps_allowed = Options<Text> { allow_gaps: true }
 
 // A precise measurement is either 0 or 1 by class, or has centers 30 standard deviations apart.
 fn precise(edit rng: random.Rng, class: Int, is_flat: Bool) -> F64 {
@@ -81,5 +78,5 @@ test "a measurement that adds nothing is still dropped, if it's missing wherever
       Example { ..example, measurements: [if second.is_nan() { gap } else { first }, second] }
     })
 
-  expect fit(examples, Options<Text> { allow_gaps: true }).kept() == [1]
+  expect fit(examples, with_gaps_allowed).kept() == [1]
 }
