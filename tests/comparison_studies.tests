@@ -111,6 +111,20 @@ test "a tie that only the priors and costs make is settled as in the tables made
   expect fit(examples, options).total_costs?.stepwise == by_hand
 }
 
+test "a class that's ruled out doesn't change how a tie of the priors and costs is settled" {
+  study = Study {
+    examples: on_a_line("a", [0.0; 3]) + on_a_line("b", [0.0]) + on_a_line("c", [9.0]),
+    options: Options {
+      selection: :better_of_both,
+      costs: [Cost { actual: "b", decided: "a", amount: 2.0 }],
+    },
+  }
+
+  expect study.total_by_hand(:stepwise) == 6.0 and study.total_by_hand(:keep_all) == 6.0
+  expect fit(study.examples, study.options).total_costs
+    == TotalCosts { stepwise: 6.0, keep_all: 6.0 }
+}
+
 test "the model answers as one that names the selection that it shows" (seed: u32) {
   study = Study.new(seed, 8)
   model = fit(study.examples, study.options)

@@ -1,11 +1,13 @@
 // One odd value in a useless measurement doesn't cost what the others tell.
 
-import discriminant { Example, Options, Selection, cross_validate, fit }
+import discriminant { Blend, Example, Model, Options, Selection, cross_validate, fit }
 import random
-import ./helpers { Signal, drawn, mean_over, noise, right_share }
+import ./helpers {
+  Signal, drawn, examples_of, gap, keeping_all, mean_over, noise, right_share, with_gaps_allowed,
+}
 
-test "one stray 1 among zeros leaves two parallel lines told apart" {
-  set_time_limit(120s)
+// Only the difference of the first two measurements tells the classes apart, and the third is 0.
+fn two_lines() -> List<Example<Text>> {
   var examples = List<Example<Text>>()
   for (label, rises) in [("a", [-1, 1]), ("b", [3, 5])] {
     for x in 1..=50 {
@@ -15,12 +17,44 @@ test "one stray 1 among zeros leaves two parallel lines told apart" {
     }
   }
 
-  examples[0].measurements[2] = 1.0
-  options = Options<Text> { selection: each(Selection.all) }
+  examples
+}
+
+fn expect_lines_told_apart(examples: [Example<Text>], options: Options<Text>) {
   model = fit(examples, options)
   expect model.classify([25.0, 25.0, 0.0]).decision == :label("a")
   expect model.classify([25.0, 29.0, 0.0]).decision == :label("b")
-  expect cross_validate(examples, options).accuracy() == 1.0
+
+  confusion = cross_validate(examples, options)
+  expect confusion.count("a", :label("a")) == 100 and confusion.count("b", :label("b")) == 100
+}
+
+test "one stray 1 among zeros leaves two parallel lines told apart" {
+  set_time_limit(120s)
+  var examples = two_lines()
+  examples[0].measurements[2] = 1.0
+  expect_lines_told_apart(examples, Options { selection: each(Selection.all) })
+}
+
+test "an odd value is noticed beside a gap" {
+  set_time_limit(120s)
+  var examples = two_lines()
+  examples[0].measurements[2] = 1.0
+  examples[199].measurements[2] = gap
+  expect_lines_told_apart(examples, with_gaps_allowed)
+}
+
+test "an odd value is noticed in a class of two" {
+  set_time_limit(120s)
+  pair = examples_of("c", [[25.0, 60.0, 0.0], [26.0, 61.0, 1.0]])
+  expect_lines_told_apart(two_lines() + pair, Options {})
+}
+
+test "the likeliest blend stays unless another saves more than one mistake" {
+  // The 90 is odd, but the blend that sorts best saves only 0.04 of a mistake.
+  examples = examples_of("a", [[2.0, 90.0], [6.0, 3.0], [5.0, 5.0]])
+    + examples_of("b", [[7.0, 4.0], [6.0, 10.0], [10.0, 12.0]])
+  expect fit(examples, keeping_all).blend == Blend { sharing: :pooled, shrinkage: 1.0 }
 }
 
 fn beside_noise(edit rng: random.Rng, class: Int) -> List<F64> {

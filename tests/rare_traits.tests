@@ -2,7 +2,7 @@
 
 import discriminant { cross_validate, fit }
 import random
-import ./helpers { drawn, far_apart, mean_over, right_share }
+import ./helpers { drawn, examples_of, far_apart, mean_over, right_share }
 
 test "traits that were each seen once don't replace the measurement" {
   examples = far_apart(10, first => {
@@ -92,4 +92,15 @@ test "traits that are kept by chance don't cost the measurement its say" {
   expect fit(examples).classify(List.filled(1, 102.0) + List.filled(size, 0.0)).decision
     == :label("b")
   expect cross_validate(examples).accuracy() == 1.0
+}
+
+test "a trait that's the same in exactly two thirds of the examples isn't rare" {
+  var examples = examples_of("a", [[9.0, 0.0, 0.0], [7.0, 0.0, 0.0], [3.0, 0.0, 0.0]])
+    + examples_of("b", [[7.0, 1.0, 0.0], [8.0, 0.0, 1.0], [10.0, 0.0, 1.0]])
+  expect fit(examples).kept() == [1, 2]
+
+  // With the last example's 1 in a trait of its own, all three traits are rare.
+  for edit example in examples { example.measurements.push(0.0) }
+  examples[5].measurements = [10.0, 0.0, 0.0, 1.0]
+  expect fit(examples).kept().is_empty()
 }

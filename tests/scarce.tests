@@ -78,3 +78,27 @@ test "a tiny study keeps a useful measurement that has a gap" {
     + examples_of("b", [[21.0, 4.0], [22.0, 5.0], [23.0, 3.0]])
   expect fit(examples, with_gaps_allowed).kept() == [0]
 }
+
+test "in a tiny study, exactly half as many values will do" {
+  // Beyond each class's first, the first measurement has two values, and the second has four.
+  var examples = examples_of("a", [[1.0, 5.0], [2.0, 3.0], [gap, 4.0]])
+    + examples_of("b", [[21.0, 4.0], [22.0, 5.0], [gap, 3.0]])
+  model = fit(examples, with_gaps_allowed)
+  expect model.kept() == [0] and model.classify([21.0, 4.0]).decision == :label("b")
+
+  examples[4].measurements[0] = gap
+  expect fit(examples, with_gaps_allowed).kept().is_empty()
+  expect fit(examples, Options { ..with_gaps_allowed, selection: :keep_all }).kept() == [0, 1]
+}
+
+test "copies don't make a measurement less scarce" {
+  once = far_apart(20, first => {
+    [F64(7 * first % 20), if first <= 2 { 5.0 } else if first == 101 { 6.0 } else { gap }]
+  })
+
+  model = fit(once + once + once, with_gaps_allowed)
+  expect model.kept() == [0] and model.classify([110.0, 10.0, 5.0]).decision == :label("b")
+
+  // A model that keeps just one measurement counts every copy.
+  expect model.classes.map(class => class.taken_counts) == [[60], [60]]
+}

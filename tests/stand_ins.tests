@@ -2,7 +2,9 @@
 
 import discriminant { Example, Options, cross_validate, fit }
 import random
-import ./helpers { Signal, drawn, far_apart, gap, mean_over, noise, right_share, with_gaps_allowed }
+import ./helpers {
+  Signal, drawn, examples_of, far_apart, gap, mean_over, noise, right_share, with_gaps_allowed,
+}
 
 test "a perfect trait that's missing half the time doesn't push out what sorts the rest" {
   examples = far_apart(20, first => [if first % 2 == 0 { gap } else { F64(first / 100) }])
@@ -79,4 +81,26 @@ test "a measurement that adds nothing is still dropped, if it's missing wherever
     })
 
   expect fit(examples, with_gaps_allowed).kept() == [1]
+}
+
+test "a stand-in has to add to the complete measurements that were already found" {
+  a = examples_of("a", [
+    [3.0, 2.0, 3.0],
+    [1.0, 5.0, 2.0],
+    [2.0, gap, gap],
+    [3.0, 1.0, 2.0],
+    [2.0, 3.0, gap],
+    [4.0, 3.0, 3.0],
+  ])
+
+  b = examples_of("b", [
+    [13.0, gap, 22.0],
+    [12.0, 43.0, gap],
+    [13.0, 44.0, 25.0],
+    [11.0, 45.0, 21.0],
+    [14.0, 41.0, gap],
+    [13.0, 41.0, 21.0],
+  ])
+
+  expect fit(a + b, with_gaps_allowed).kept() == [0, 1]
 }
