@@ -35,27 +35,30 @@ fn compare_selections<Label: Key + Copy + Owned>(
   examples: [Example<Label>],
   options: Options<Label>,
 ) -> (Selection, TotalCosts?) {
-  of_search = judgment_costs(examples, Options { ..options, selection: :stepwise })
-    else return (:stepwise, none)
-  of_all = judgment_costs(examples, Options { ..options, selection: :keep_all })
+  of_search =
+    Bill.of(examples, Options { ..options, selection: :stepwise }) else return (:stepwise, none)
+  of_all = Bill.of(examples, Options { ..options, selection: :keep_all })
     else panic("the folds are the same")
-  totals = TotalCosts { stepwise: math.exact_sum(of_search), keep_all: math.exact_sum(of_all) }
 
-  // If both totals overflow, their difference still has the right sign.
-  is_all_cheaper = if totals.stepwise.is_finite() or totals.keep_all.is_finite() {
-    totals.keep_all < totals.stepwise
-  } else {
-    math.exact_sum(of_all + of_search.map(cost => -cost)) < 0.0
-  }
-
-  (if is_all_cheaper { :keep_all } else { :stepwise }, totals)
+  selection: Selection = if of_all.is_lower_than(of_search) { :keep_all } else { :stepwise }
+  (selection, TotalCosts { stepwise: of_search.total, keep_all: of_all.total })
 }
 
-// Returns what each example's judgment costs, or none if the examples are too few for a table.
-fn judgment_costs<Label: Key + Copy + Owned>(
+// What each judgment in a confusion table costs, and their total, which is rounded just once.
+type Bill { costs: List<F64>, total: F64 }
+
+fn Bill.is_lower_than(self, other: Bill) -> Bool {
+  if @total.is_finite() or other.total.is_finite() { return @total < other.total }
+
+  // Both totals overflowed, but their difference still has the right sign.
+  math.exact_sum(@costs + other.costs.map(cost => -cost)) < 0.0
+}
+
+// Returns none if the examples are too few for a table.
+fn Bill.of<Label: Key + Copy + Owned>(
   examples: [Example<Label>],
   options: Options<Label>,
-) -> List<F64>? {
+) -> Bill? {
   judgments = try judge_all(
     examples,
     compared_holdout,
@@ -63,8 +66,9 @@ fn judgment_costs<Label: Key + Copy + Owned>(
     (model, specimen) => model.steady_decision(specimen),
   )
   labels = members_by_label(examples).keys()
-  costs = options.cost_table(labels)
-  judgments.map(judgment => judgment.cost(labels, costs))
+  prices = options.cost_table(labels)
+  costs = judgments.map(judgment => judgment.cost(labels, prices))
+  Bill { total: math.exact_sum(costs), costs }
 }
 
 // The costs are by decided label, and then by actual label.
@@ -76,25 +80,15 @@ fn Judgment.cost(self, labels: [Label], costs: [List<F64>]) -> F64 {
   }
 }
 
-// Numbers that differ by less than this share of their size are put down to rounding.
-const tie_margin = 1e-9
-
-fn is_clearly_above(value: F64, other: F64) -> Bool { value * (1.0 - tie_margin) > other }
-
 // Returns the verdict's decision, unless the units could turn it by rounding. Such a tie goes as an
 // exact one does, or a change of units could change which selection wins, and so what's dropped.
 fn Model.steady_decision(self, measurements: [F64]) -> Decision<Label> {
   Verdict { decision, assessments, .. } = @verdict(measurements)
-  if assessments.all(each => is_clearly_above(each.distance, each.distance_limit)) {
-    return :unfamiliar
-  }
 
+  // A total should be that of the table that a user would make with `cross_validate`, wherever the
+  // units can't change that table. They can't turn a near tie that only the priors and costs made.
   if decision is :label(_) and @rests_on_priors(assessments) { return decision }
-
-  least = assessments.map(each => each.expected_cost).min() else panic("a model has a class")
-  cheapest = assessments.first_where(each => not is_clearly_above(each.expected_cost, least))
-    else panic("one class is the cheapest")
-  :label(cheapest.label)
+  decide(assessments, :near)
 }
 
 // Says whether the classes that aren't ruled out are equally dense at a specimen. Their
@@ -102,9 +96,10 @@ fn Model.steady_decision(self, measurements: [F64]) -> Decision<Label> {
 fn Model.rests_on_priors(self, assessments: [Assessment<Label>]) -> Bool {
   var densities = List<F64>()
   for at, each in assessments {
-    if each.probability > tie_margin { densities.push(each.probability / @classes[at].prior) }
+    if ties.is_negligible(each.probability) { continue }
+    densities.push(each.probability / @classes[at].prior)
   }
 
   least = densities.min() else panic("the probabilities add up to 1")
-  not densities.any(each => is_clearly_above(each, least))
+  not densities.any(each => ties.is_clearly_above(each, least))
 }

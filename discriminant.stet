@@ -22,6 +22,7 @@ import ./numeric/repeats
 import ./numeric/sample { Group, Sample, is_blank, without_gaps, worth_of }
 import ./numeric/scale { Scale }
 import ./numeric/stepwise
+import ./numeric/ties
 
 // A specimen whose class is known. All examples list the same measurements in the same order.
 pub data Example<Label: Key + Copy + Owned> { label: Label, measurements: List<F64> }

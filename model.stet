@@ -349,7 +349,7 @@ fn Model.verdict(self, measurements: [F64]) -> Verdict<Label> {
 fn Model.verdict_on(self, take values: List<F64>) -> Verdict<Label> {
   if not has_gap(values) {
     assessments = @assess(standardize(values, @variables), @densities.value)
-    return Verdict { decision: decide(assessments), assessments, used: @kept() }
+    return Verdict { decision: decide(assessments, :exact), assessments, used: @kept() }
   }
 
   taken = taken_among(values)
@@ -357,7 +357,7 @@ fn Model.verdict_on(self, take values: List<F64>) -> Verdict<Label> {
   assessments =
     @assess(taken.map(at => point[at]), @densities.map(each => each.restricted_to(taken)))
   Verdict {
-    decision: decide(assessments),
+    decision: decide(assessments, :exact),
     assessments,
     used: taken.map(at => @variables[at].position),
   }
@@ -427,12 +427,21 @@ spec fn is_cheapest<Label: Key + Copy + Owned>(
   }
 }
 
-// A tie goes to the class that comes first.
-fn decide<Label: Key + Copy + Owned>(assessments: [Assessment<Label>]) -> Decision<Label> {
-  claim if result is :label(label) { is_cheapest(label, assessments) }
+// A tie in cost goes to the class that comes first, and a tie with a limit is familiar.
+fn decide<Label: Key + Copy + Owned>(
+  assessments: [Assessment<Label>],
+  precision: ties.Precision,
+) -> Decision<Label> {
+  claim if precision is :exact and result is :label(label) { is_cheapest(label, assessments) }
 
-  if assessments.all(each => each.distance > each.distance_limit) { return :unfamiliar }
+  if assessments.all(each => precision.is_above(each.distance, each.distance_limit)) {
+    return :unfamiliar
+  }
 
-  cheapest = assessments.min_by(each => each.expected_cost) else panic("some class is in range")
+  least = assessments.min_by(each => each.expected_cost) else panic("some class is in range")
+  cheapest = assessments.first_where(each => {
+    not precision.is_above(each.expected_cost, least.expected_cost)
+  }) else panic("the least cost ties with itself")
+
   :label(cheapest.label)
 }

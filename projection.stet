@@ -77,7 +77,7 @@ pub fn Model.projection(self, axis_count: Size = 2) -> Projection {
 // A tie goes to the earlier weight. If rounding settled it, a change of units could mirror a plot.
 fn with_largest_positive(weights: [F64]) -> List<F64> {
   largest = weights.map(weight => weight.abs()).max() else panic("an axis has a measurement")
-  leading = weights.first_where(weight => weight.abs() >= largest * (1.0 - 1e-9))
+  leading = weights.first_where(weight => weight.abs() >= ties.less_rounding(largest))
     else panic("one weight is the largest")
   weights.map(weight => weight * leading.sign())
 }

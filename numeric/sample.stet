@@ -2,6 +2,7 @@
 
 import math
 import ./matrix { Symmetric, pairwise_dot }
+import ./ties
 
 // The examples of one class that have the same variables. Its points hold just those.
 pub data Pattern { taken: List<Int>, points: List<List<F64>> }
@@ -224,7 +225,7 @@ pub fn Sample.has_odd_value(self) -> Bool {
 
       // This is what the scatter would lose with the value. The margins keep rounding, and so the
       // units, from settling a tie.
-      part = own.largest * F64(count) / F64(count - 1) * (1.0 - 1e-9) - matrix.variance_floor
+      part = ties.less_rounding(own.largest * F64(count) / F64(count - 1)) - matrix.variance_floor
       count > 1
         and part > total / 3.0
         and part * F64(@freedom_in(variable) - 1) > 25.0 * (total - part)
