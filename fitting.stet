@@ -217,7 +217,7 @@ fn counted_for<Label: Key + Copy + Owned>(
   everyone: [List<Int>],
   kept: [Variable],
 ) -> List<List<Int>> {
-  classes = copies.left_out_of(everyone, kept.size, (at, variable) => {
+  classes = copies.without_copies(everyone, kept.size, (at, variable) => {
     examples[at].measurements[kept[variable].position]
   })
 
@@ -236,7 +236,7 @@ fn choose_measurements<Label: Key + Copy + Owned>(
 ) -> List<Variable> {
   count = examples[0].measurements.size
   classes =
-    copies.left_out_of(everyone, count, (at, position) => examples[at].measurements[position])
+    copies.without_copies(everyone, count, (at, position) => examples[at].measurements[position])
   varying = varying_measurements(examples, classes)
 
   // A lone class has nothing to be told apart from, and needs its measurements to spot strangers.

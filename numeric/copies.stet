@@ -4,73 +4,48 @@
 // values are coarse, how often they agree is the very thing to learn. So equal examples are taken
 // for copies unless there's a sign that specimens can agree by chance. README.md lists the signs.
 
-import ./sample { is_blank }
+import ./distinct { Bits }
 
 // A variable with fewer different values than this is coarse, as a yes or no is.
 const fine_value_count = 5
 
-// Takes the numbers of each class's examples, and returns them without those that are copies.
-pub fn left_out_of(
-  classes: [List<Int>],
+// A class's roster has the numbers of its examples. Returns the rosters without the copies.
+// `value` is given an example's number and a variable.
+pub fn without_copies(
+  rosters: [List<Int>],
   dimensions: Size,
   value: fn(Int, Int) -> F64,
 ) -> List<List<Int>> {
-  if classes.all(members => surely_differ(members, dimensions, value)) { return copy classes }
+  all_differ = rosters.all(roster => {
+    distinct.surely_differ(roster.size, dimensions, (row, at) => value(roster[row], at))
+  })
 
-  firsts = classes.map(members => first_of_each(members, dimensions, value))
-  distinct = firsts.flat_map(of_class => of_class.keys())
-  if every at in 0..dimensions { Set.of(distinct.map(key => key[at])).size < fine_value_count } {
-    return copy classes
+  if all_differ { return copy rosters }
+
+  firsts = rosters.map(roster => {
+    distinct.first_rows(roster.size, dimensions, (row, at) => value(roster[row], at))
+  })
+
+  all_keys = firsts.flat_map(of_class => of_class.keys())
+  if every at in 0..dimensions { Set.of(all_keys.map(key => key[at])).size < fine_value_count } {
+    return copy rosters
   }
 
-  var class_counts = Map<List<u64>, Int>()
-  for key in take distinct { class_counts.increment(key) }
-  List.filled_by(classes.size, at => {
-    keys = firsts[at].keys()
-    are_real = keys.size == classes[at].size
+  var class_counts = Map<Bits, Int>()
+  for key in take all_keys { class_counts.increment(key) }
+  List.filled_by(rosters.size, class => {
+    roster = rosters[class]
+    keys = firsts[class].keys()
+    are_real = keys.size == roster.size
       or keys.size < 2
       or keys.any(key => class_counts.get(key) != 1)
       or nearly_agree(keys)
-    if are_real { classes[at] } else { firsts[at].values() }
+    if are_real { roster } else { firsts[class].map((_, row) => roster[row]) }
   })
-}
-
-// Most studies have no equal examples, and hashes show that in a fraction of the time.
-fn surely_differ(members: [Int], dimensions: Size, value: fn(Int, Int) -> F64) -> Bool {
-  hashes = members.map(member => {
-    var hash = u64(0)
-    for at in 0..dimensions {
-      hash = (hash ^ (hash >> 32) ^ bits_of(value(member, at))) *% 0x9e37_79b9_7f4a_7c15
-    }
-
-    hash
-  })
-
-  Set.of(hashes).size == members.size
-}
-
-// Returns the first example with each set of values, and none that's blank.
-fn first_of_each(
-  members: [Int],
-  dimensions: Size,
-  value: fn(Int, Int) -> F64,
-) -> Map<List<u64>, Int> {
-  var firsts = Map<List<u64>, Int>()
-  for member in members {
-    point = List.filled_by(dimensions, at => value(member, at))
-    if not is_blank(point) { _ = firsts.get_or_insert(point.map(bits_of), member) }
-  }
-
-  firsts
-}
-
-// Equal values have the same bits, and so do all gaps. Adding 0 turns -0 into 0.
-pub fn bits_of(value: F64) -> u64 {
-  if value.is_nan() { F64.nan().bits() } else { (value + 0.0).bits() }
 }
 
 // Says whether two of these keys, which all differ, do so in just one place.
-fn nearly_agree(keys: [List<u64>]) -> Bool {
+fn nearly_agree(keys: [Bits]) -> Bool {
   if keys.size < 2 { return false }
 
   size = keys[0].size

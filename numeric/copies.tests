@@ -6,8 +6,8 @@ fn is_copy(first: [F64; 2], classmates: [[F64; 2]], strangers: [[F64; 2]]) -> Bo
   rows = List.filled(2, first) + classmates + strangers + fine
   numbers = List.filled_by(rows.size, at => at)
   size = 2 + classmates.size
-  classes: List<List<Int>> = [copy numbers[..size], copy numbers[size..]]
-  not left_out_of(classes, 2, (row, at) => rows[row][at])[0].has(1)
+  rosters: List<List<Int>> = [copy numbers[..size], copy numbers[size..]]
+  not without_copies(rosters, 2, (row, at) => rows[row][at])[0].has(1)
 }
 
 expect is_copy([1.0, 2.0], [[3.0, 4.0]], [])
@@ -26,8 +26,8 @@ test "equal examples are real if the class shares one with another, unless that'
 
 test "equal examples are real unless some variable has five values" {
   (count, counted) = each((4, 8), (5, 5))
-  members = List.filled_by(2 * count, at => at)
-  expect left_out_of([members], 3, (row, _) => F64(row % count))[0].size == counted
+  roster = List.filled_by(2 * count, at => at)
+  expect without_copies([roster], 3, (row, _) => F64(row % count))[0].size == counted
 }
 
 type Level = Int where 0 <= it <= 2

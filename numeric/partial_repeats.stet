@@ -2,10 +2,9 @@
 // have it and all its parts, and there may be no example that has every measurement.
 
 import ./completion
-import ./copies
 import ./matrix { Cholesky, Symmetric }
 import ./repeats { Column }
-import ./sample { Group, Sample, is_blank }
+import ./sample { Group, Sample }
 
 // It takes this many more examples than a repeat has parts to show it. One more could always be
 // fitted exactly, and a few more often can be, if the values are coarse.
@@ -15,7 +14,7 @@ const spare_examples = 5
 pub fn independent(take columns: List<Column>) -> List<Int> {
   if not columns.any(has_gap) { return repeats.independent(columns) }
 
-  points = distinct_points(columns)
+  points = repeats.distinct_rows(columns).map(row => columns.map(column => column.values[row]))
   all = List.filled_by(columns.size, at => at)
   if points.size <= columns.size { return all }
 
@@ -44,20 +43,6 @@ pub fn independent(take columns: List<Column>) -> List<Int> {
 }
 
 fn has_gap(column: Column) -> Bool { column.values.any(value => value.is_nan()) }
-
-// Returns each example that has any measurement, once.
-fn distinct_points(columns: [Column]) -> List<List<F64>> {
-  var points = List<List<F64>>(), seen = Set<List<u64>>()
-  for row in 0..columns[0].values.size {
-    point = columns.map(column => column.values[row])
-    key = point.map(copies.bits_of)
-    if is_blank(point) or seen.has(key) { continue }
-    seen.add(key)
-    points.push(point)
-  }
-
-  points
-}
 
 fn rows_with(columns: [Column], needed: [Int]) -> List<Int> {
   var rows = List.filled_by(columns[0].values.size, row => row)

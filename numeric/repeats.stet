@@ -4,6 +4,7 @@
 // tell an exact total from one that was rounded separately.
 
 import math
+import ./distinct
 import ./matrix
 
 // One measurement of every example in standard units, and how far rounding may have moved a value.
@@ -25,7 +26,10 @@ pub fn independent(take columns: List<Column>) -> List<Int> {
   count = columns.size
 
   // With so few examples, any column could be fitted exactly.
-  if not has_more_distinct_examples(columns) { return List.filled_by(count, at => at) }
+  if distinct_rows(columns, enough: count + 1).size <= count {
+    return List.filled_by(count, at => at)
+  }
+
   undetermined(columns)
 }
 
@@ -47,17 +51,12 @@ fn undetermined(take columns: List<Column>) -> List<Int> {
   kept
 }
 
-// Says whether the distinct examples outnumber the columns.
-fn has_more_distinct_examples(columns: [Column]) -> Bool {
-  first = columns.first() else return true
-  var distinct = List<Int>()
-  for at in 0..first.values.size {
-    if distinct.any(seen => columns.all(each => each.values[seen] == each.values[at])) { continue }
-    distinct.push(at)
-    if distinct.size > columns.size { return true }
-  }
-
-  false
+// Returns the row of each distinct example, or of the first `enough` of them.
+pub fn distinct_rows(columns: [Column], enough: Int = Int.max_value()) -> List<Int> {
+  first = columns.first() else return []
+  distinct
+    .first_rows(first.values.size, columns.size, (row, at) => columns[at].values[row], enough)
+    .values()
 }
 
 // What's left of a column when the kept ones have predicted all they can. It's a weighted sum of
