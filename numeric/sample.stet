@@ -87,13 +87,23 @@ pub fn Group.freedom(self) -> Int { @size - 1 }
 
 pub fn Group.has_gaps(self) -> Bool { @counts.any(count => count < @size) }
 
-// Adds up a function of the offsets from the center, in the examples that have a variable.
-fn Group.sum_of(self, variable: Int, term: fn(F64) -> F64) -> F64 {
-  center = @center[variable]
-  math.sum_of(@patterns.value, pattern => {
-    at = pattern.taken.find(variable) else return 0.0
-    math.sum_of(pattern.points, point => term(point[at] - center))
-  })
+// Returns the values that were taken of a variable.
+fn Group.values_of(self, variable: Int) -> List<F64> {
+  var values = List<F64>()
+  values.reserve(@counts[variable])
+  for pattern in @patterns.value {
+    at = pattern.taken.find(variable) else continue
+    for point in pattern.points { values.push(point[at]) }
+  }
+
+  values
+}
+
+// Returns the squares of those values' offsets from the center.
+fn Group.squares_of(self, variable: Int) -> List<F64> {
+  var squares = @values_of(variable)
+  for edit value in squares { value = (value - @center[variable]).powi(2) }
+  squares
 }
 
 pub type Sample {
@@ -197,70 +207,57 @@ pub fn Sample.finest_detail(self, variable: Int) -> F64 {
 pub fn Sample.kurtosis(self, variable: Int) -> F64 {
   var fourth_powers = 0.0, count = 0
   for group in @groups {
-    taken = group.counts[variable]
-    squares = if taken == group.size {
-      group.scatter.at(variable, variable)
-    } else {
-      group.sum_of(variable, offset => offset * offset)
-    }
-
-    variance = squares / F64(taken)
+    squares = group.squares_of(variable)
+    variance = math.sum(squares) / F64(squares.size)
     if variance <= matrix.variance_floor { continue }
 
-    count += taken
-    fourth_powers += group.sum_of(variable, offset => offset.powi(4)) / variance.powi(2)
+    count += squares.size
+    fourth_powers += math.dot(squares, squares) / variance.powi(2)
   }
 
   if count == 0 { 0.0 } else { fourth_powers / F64(count) }
 }
 
-// Says whether some value makes up over a third of its variable's scatter within the groups, and is
-// over five standard deviations from the rest of its group, by their spread and the pooled one too.
-pub fn Sample.has_odd_value(self) -> Bool {
-  squares = @groups.map(group => group.squares())
-  any variable in 0..@dimensions() {
-    total = math.sum_of(squares, of_group => of_group[variable].sum)
-    any at, group in @groups {
-      (own, count) = (squares[at][variable], group.counts[variable])
+// An odd value makes up more than this share of its variable's scatter within the groups.
+const odd_share = 1.0 / 3.0
 
-      // This is what the scatter would lose with the value. The margins keep rounding, and so the
-      // units, from settling a tie.
-      part = ties.less_rounding(own.largest * F64(count) / F64(count - 1)) - matrix.variance_floor
-      count > 1
-        and part > total / 3.0
-        and part * F64(@freedom_in(variable) - 1) > 25.0 * (total - part)
-        and (count == 2 or part * F64(count - 2) > 25.0 * (own.sum - part))
-    }
-  }
+// It's also more than this many standard deviations from the rest of its group.
+const odd_deviations = 5.0
+
+pub fn Sample.has_odd_value(self) -> Bool {
+  any variable in 0..@dimensions() { @has_odd_value_in(variable) }
 }
 
-type Squares { sum: F64 = 0.0, largest: F64 = 0.0 }
+// The deviations are measured both by the pooled spread and by the group's own, if the rest of the
+// group has one.
+fn Sample.has_odd_value_in(self, variable: Int) -> Bool {
+  squares = @groups.map(group => group.squares_of(variable))
+  pooled_scatter = math.sum_of(squares, own => math.sum(own))
+  squares.any(own => {
+    if own.size == 1 { return false }
 
-// Sums up the squared offsets of each variable's taken values.
-fn Group.squares(self) -> List<Squares> {
-  var squares = List.filled(@center.size, Squares {})
-  for pattern in @patterns.value {
-    for point in pattern.points {
-      for at, variable in pattern.taken {
-        square = (point[at] - @center[variable]).powi(2)
-        squares[variable].sum += square
-        squares[variable].largest = max(squares[variable].largest, square)
-      }
-    }
-  }
+    part = farthest_part(own)
+    part > odd_share * pooled_scatter
+      and stands_out(part, pooled_scatter, @freedom_in(variable))
+      and (own.size == 2 or stands_out(part, math.sum(own), own.size - 1))
+  })
+}
 
-  squares
+// Returns what a group's scatter would lose with its farthest value. It errs low, so that rounding,
+// and so the units, can't settle a tie.
+fn farthest_part(squares: [F64]) -> F64 {
+  largest = squares.max() else panic("a group has each variable")
+  ties.less_rounding(largest * F64(squares.size) / F64(squares.size - 1)) - matrix.variance_floor
+}
+
+// Compares one value's part of a scatter with the variance that's left without it.
+fn stands_out(part: F64, scatter: F64, freedom: Int) -> Bool {
+  part * F64(freedom - 1) > odd_deviations.powi(2) * (scatter - part)
 }
 
 // Says whether over two thirds of a variable's values are the same.
 pub fn Sample.is_rare_trait(self, variable: Int) -> Bool {
-  var values = List<F64>()
-  for group in @groups {
-    for pattern in group.patterns.value {
-      at = pattern.taken.find(variable) else continue
-      for point in pattern.points { values.push(point[at]) }
-    }
-  }
+  values = @groups.flat_map(group => group.values_of(variable))
 
   // This is Boyer and Moore's vote, which a majority is sure to win.
   var leader = values[0], lead = 0
