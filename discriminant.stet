@@ -11,6 +11,7 @@ part options, fitting, model, projection, confusion, validation, comparison
 import math
 import parallel
 import unicode
+import ./numeric/blend_choice
 import ./numeric/blending
 import ./numeric/copies
 import ./numeric/density { Density }

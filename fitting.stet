@@ -132,7 +132,7 @@ fn estimate_as_named<Label: Key + Copy + Owned>(
     List.filled_by(plain.dimensions(), at => plain.unit_factor(at))
   })
 
-  blend = blending.choose(options.blends, sample)
+  blend = blend_choice.choose(options.blends, sample)
   if sample.has_gaps() { sample = blending.completed(blend.sharing, sample) }
 
   labels = members.keys()
