@@ -6,7 +6,7 @@
 
 pub module
 
-part options, fitting, model, projection, confusion, validation, comparison
+part options, checking, fitting, model, projection, confusion, validation, comparison
 
 import math
 import parallel
