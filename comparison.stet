@@ -65,7 +65,7 @@ fn Bill.of<Label: Key + Copy + Owned>(
     others => estimate_as_named(others, options),
     (model, specimen) => model.steady_decision(specimen),
   )
-  labels = members_by_label(examples).keys()
+  labels = rosters_by_label(examples).keys()
   prices = options.cost_table(labels)
   costs = judgments.map(judgment => judgment.cost(labels, prices))
   Bill { total: math.exact_sum(costs), costs }

@@ -6,24 +6,25 @@
 
 pub module
 
-part options, checking, fitting, model, projection, confusion, validation, comparison
+part options, checking, choosing, fitting, model, projection, confusion, validation, comparison
 
 import math
 import parallel
 import unicode
 import ./numeric/blend_choice
 import ./numeric/blending
-import ./numeric/copies
+import ./numeric/dataset { Dataset }
 import ./numeric/density { Density }
 import ./numeric/directions
 import ./numeric/matrix { Cholesky, Symmetric }
 import ./numeric/partial_repeats
 import ./numeric/prediction
 import ./numeric/repeats
-import ./numeric/sample { Group, Sample, is_blank, without_gaps, worth_of }
+import ./numeric/sample { Sample, without_gaps, worth_of }
 import ./numeric/scale { Scale }
 import ./numeric/stepwise
 import ./numeric/ties
+import ./numeric/variables { Variable, standardize, values_of }
 
 // A specimen whose class is known. All examples list the same measurements in the same order.
 pub data Example<Label: Key + Copy + Owned> { label: Label, measurements: List<F64> }

@@ -84,21 +84,6 @@ spec fn Model.has_classes_of(self, examples: [Example<Label>]) -> Bool {
     and every class in @classes { examples.any(example => example.label == class.label) }
 }
 
-// A measurement that the model uses, and its position among a specimen's measurements.
-type Variable { position: Size, scale: Scale }
-
-fn values_of(measurements: [F64], variables: [Variable]) -> List<F64> {
-  variables.map(variable => measurements[variable.position])
-}
-
-// Takes a value for each variable. A gap stays NaN.
-fn standardize(take values: List<F64>, variables: [Variable]) -> List<F64> {
-  claim result.size == old values.size
-
-  for at, variable in variables { values[at] = variable.scale.standardize(values[at]) }
-  values
-}
-
 fn has_gap(values: [F64]) -> Bool { values.any(value => value.is_nan()) }
 
 // Returns the places of the values that aren't gaps.

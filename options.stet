@@ -129,8 +129,8 @@ fn Options.cost_table(self, labels: [Label]) -> List<List<F64>> {
 }
 
 // Returns the logarithm of each class's prior probability.
-fn Priors.logs(self, members: Map<Label, List<Int>>) -> List<F64> {
-  density.normalize_logs(members.map((label, positions) => @weight(label, positions.size).ln()))
+fn Priors.logs(self, rosters: Map<Label, List<Int>>) -> List<F64> {
+  density.normalize_logs(rosters.map((label, roster) => @weight(label, roster.size).ln()))
 }
 
 fn Priors.weight(self, label: Label, example_count: Size) -> F64 {

@@ -115,8 +115,8 @@ fn assign_folds<Label: Key + Copy + Owned>(
 
   // Dealing class by class spreads each class evenly, whatever order the examples came in.
   var folds = List.filled(examples.size, 0), dealt = 0
-  for _, positions in members_by_label(examples) {
-    for at in positions {
+  for _, roster in rosters_by_label(examples) {
+    for at in roster {
       folds[at] = dealt % count
       dealt += 1
     }
