@@ -17,13 +17,7 @@ fn choose_measurements<Label: Key + Copy + Owned>(
 
   spreads_may_differ =
     options.blends.any(blend => blend.sharing is :borrow(_) and blend.shrinkage < 1.0)
-  offered = without_scarce(dataset, usable)
-  (_, sample) = dataset.rescaled(offered, stepwise.unit_factors)
-  var selected = stepwise.select(sample, spreads_may_differ).map(at => offered[at])
-  if stepwise.only_screens(sample) {
-    (_, shortlist) = dataset.rescaled(selected, stepwise.unit_factors)
-    selected = stepwise.select(shortlist, spreads_may_differ).map(at => selected[at])
-  }
+  selected = stepwise.select(dataset, usable, spreads_may_differ)
 
   // The search can miss a repeat that's tiny beside the measurements that determine it.
   without_repeats(dataset, selected).sorted_by(variable => variable.position)
@@ -41,20 +35,6 @@ fn usable_variable(dataset: Dataset, position: Int) -> Variable? {
   }
 
   Variable { position, scale: try Scale.of(values) }
-}
-
-// This many values, beyond each class's first, are enough for the search to judge a measurement.
-const enough_spare_values = 5
-
-// A few coarse values often agree by chance, and having no spread counts as overwhelming evidence.
-// But in a tiny study, no measurement has many values, so half as many as the fullest has will do.
-fn without_scarce(dataset: Dataset, variables: [Variable]) -> List<Variable> {
-  spares = variables.map(each => dataset.taken_counts(each.position).sum() - dataset.rosters.size)
-  most = spares.max() else return []
-  List
-    .filled_by(variables.size, at => at)
-    .filter(at => spares[at] >= enough_spare_values or 2 * spares[at] >= most)
-    .map(at => variables[at])
 }
 
 // Every class is flat in the direction of an exact repeat, so rounding would decide the distances

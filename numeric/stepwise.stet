@@ -1,23 +1,52 @@
 // Chooses measurements by adding or dropping one at a time, for as long as that raises the score in
 // criterion.stet. The search has these layers, each of which runs the next:
 //
-// 1. `by_centers_then_spreads` finds what tells the centers apart, and then adds for the spreads.
-// 2. `with_stand_ins` searches again for the examples that lack what was found.
-// 3. `with_rare_traits_last` lets rare traits only add to what's kept without them.
-// 4. `from_both_ends` climbs from the fewest measurements and from the most, and takes the better.
-// 5. `climb` takes one step at a time.
+// 1. `select` passes over scarce measurements, and searches again where gaps only let it screen.
+// 2. `by_centers_then_spreads` finds what tells the centers apart, and then adds for the spreads.
+// 3. `with_stand_ins` searches again for the examples that lack what was found.
+// 4. `with_rare_traits_last` lets rare traits only add to what's kept without them.
+// 5. `from_both_ends` climbs from the fewest measurements and from the most, and takes the better.
+// 6. `climb` takes one step at a time.
 
 import ./completion
 import ./criterion { Criterion, Subset, with_all_but_repeats }
+import ./dataset { Dataset }
 import ./sample { Sample }
 import ./ties
+import ./variables { Variable }
+
+// Returns the measurements to keep, starting with those that tell the centers apart.
+pub fn select(dataset: Dataset, variables: [Variable], spreads_may_differ: Bool) -> List<Variable> {
+  offered = without_scarce(dataset, variables)
+  (_, sample) = dataset.rescaled(offered, unit_factors)
+  is_screening = only_screens(sample)
+  selected = by_centers_then_spreads(sample, spreads_may_differ).map(at => offered[at])
+  if not is_screening { return selected }
+
+  (_, shortlist) = dataset.rescaled(selected, unit_factors)
+  by_centers_then_spreads(shortlist, spreads_may_differ).map(at => selected[at])
+}
+
+// This many values, beyond each class's first, are enough for the search to judge a measurement.
+const enough_spare_values = 5
+
+// A few coarse values often agree by chance, and having no spread counts as overwhelming evidence.
+// But in a tiny study, no measurement has many values, so half as many as the fullest has will do.
+fn without_scarce(dataset: Dataset, variables: [Variable]) -> List<Variable> {
+  spares = variables.map(each => dataset.taken_counts(each.position).sum() - dataset.rosters.size)
+  most = spares.max() else return []
+  List
+    .filled_by(variables.size, at => at)
+    .filter(at => spares[at] >= enough_spare_values or 2 * spares[at] >= most)
+    .map(at => variables[at])
+}
 
 // The finest detail that's safely above the variance floor, and what the criterion calls a repeat.
 const least_detail = 1e-2
 
 // Returns what to multiply each variable's unit by before a search. A far class can make the unit
 // so long that the differences between the other classes would be taken for rounding.
-pub fn unit_factors(sample: Sample) -> List<F64> {
+fn unit_factors(sample: Sample) -> List<F64> {
   factors =
     List.filled_by(sample.dimensions(), at => { min(sample.finest_detail(at) / least_detail, 1.0) })
 
@@ -27,27 +56,25 @@ pub fn unit_factors(sample: Sample) -> List<F64> {
   List.filled_by(factors.size, at => if sample.is_flat(at) { least } else { factors[at] })
 }
 
-// Returns the measurements to keep, starting with those that tell the centers apart.
-pub fn select(sample: Sample, spreads_may_differ: Bool) -> List<Int> {
-  if sample.dimensions() == 0 { return [] }
-  if not sample.has_gaps() { return by_centers_then_spreads(sample, spreads_may_differ) }
+// Says whether the examples are too few to tell what so many measurements say about each other's
+// gaps. What's selected then needs a second search, by itself.
+fn only_screens(sample: Sample) -> Bool {
+  sample.has_gaps() and sample.dimensions() > sample.freedom()
+}
 
-  completed = if only_screens(sample) {
+fn with_gaps_filled(take sample: Sample) -> Sample {
+  if not sample.has_gaps() { return sample }
+  if only_screens(sample) {
     completion.for_screening(sample)
   } else {
     completion.for_comparing(sample)
   }
-
-  by_centers_then_spreads(completed, spreads_may_differ)
 }
 
-// Says whether the examples are too few to tell what so many measurements say about each other's
-// gaps. What's selected then needs a second search, by itself.
-pub fn only_screens(sample: Sample) -> Bool {
-  sample.has_gaps() and sample.dimensions() > sample.freedom()
-}
+fn by_centers_then_spreads(take given: Sample, spreads_may_differ: Bool) -> List<Int> {
+  if given.dimensions() == 0 { return [] }
 
-fn by_centers_then_spreads(sample: Sample, spreads_may_differ: Bool) -> List<Int> {
+  sample = with_gaps_filled(given)
   by_centers = Search.new(Criterion.of_centers(sample), required: []).with_stand_ins()
   if not spreads_may_differ { return by_centers }
 
