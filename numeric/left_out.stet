@@ -125,16 +125,18 @@ fn log_scores(blend: Blend, sample: Sample, own: Int, class: Int) -> List<F64> {
   reach = if class == own { removal.stretch } else { 1.0 }
 
   var scores = List<F64>()
+  scores.reserve(source.size)
   for pattern in source.patterns.value {
     factor = Cholesky.of_part(removal.whole, pattern.taken)
     log_peak = F64(group.size).ln() - factor.log_determinant() / 2.0
     center = pattern.taken.map(at => source.center[at])
     var shift = pattern.taken.map(at => source.center[at] - group.center[at])
     factor.whiten(edit shift)
+    var away = List.filled(shift.size, 0.0)
     for point in pattern.points {
       var offset = matrix.difference(point, center)
       factor.whiten(edit offset)
-      away = List.filled_by(offset.size, at => reach * offset[at] + shift[at])
+      for at, edit value in away { value = reach * offset[at] + shift[at] }
       ratio = removal.determinant_ratio(math.dot(offset, offset))
       square = math.dot(away, away) + removal.loss * math.dot(away, offset).powi(2) / ratio
       scores.push(
